@@ -1,0 +1,122 @@
+// A juggling rhythm in siteswap notation. Each character is one beat, and says how many beats
+// later that beat's ball comes down. The two cups take turns, and the pattern repeats forever.
+
+pub const max_throw = 35  // This is written as z.
+
+// How many beats a ball stays aloft. On a 0 the cup is empty.
+pub type Throw = Int where 0 <= it <= max_throw
+
+// Beats are counted from 0 here, and from 1 in what the user reads.
+pub type Beat = Size
+
+pub table Cup | side: Int {
+  left        | -1
+  right       | 1
+}
+
+pub fn cup_on(beat: Beat) -> Cup {
+  if beat % 2 == 0 { :left } else { :right }
+}
+
+pub type Rejection =
+  | not_a_throw(Char)
+  | no_balls
+  | two_in_one_cup(first: Beat, second: Beat, landing: Beat)
+  | lands_on_a_rest(thrown: Beat, landing: Beat)
+
+pub Rejection is Shown {
+  fn text(self) -> Text {
+    match self {
+      :not_a_throw(char) => "'{char}' isn't a throw. Write 0 to 9, or a to z for 10 to 35"
+      :no_balls => "the pattern has no balls in it"
+      :two_in_one_cup(first, second, landing) =>
+        "the balls thrown on beats {first + 1} and {second + 1} both land in the "
+          + "{cup_on(landing).name} cup on beat {landing + 1}"
+      :lands_on_a_rest(thrown, landing) =>
+        "the ball thrown on beat {thrown + 1} lands on beat {landing + 1}, "
+          + "where a 0 says that the cup is empty"
+    }
+  }
+}
+
+// Whether the throws all come down at different places in the repeating pattern. A 0 counts as
+// coming down on its own beat, which keeps that beat free of balls.
+spec fn lands_apart(throws: [Throw]) -> Bool {
+  every second in 0..throws.size {
+    every first in 0..second {
+      (first + throws[first]) % throws.size != (second + throws[second]) % throws.size
+    }
+  }
+}
+
+pub type Pattern { pub readonly throws: List<Throw> }
+  claim @throws.size > 0 and lands_apart(@throws)
+
+pub fn parse(text: Str) -> Pattern {
+  var throws = List<Throw>()
+  for char in text.chars {
+    throws.push(char.to_digit(36) else fail Rejection.not_a_throw(char))
+  }
+
+  Pattern.new(throws)
+}
+
+pub fn Pattern.new(throws: [Throw]) -> Pattern {
+  claim succeeds == (throws.any(throw => throw > 0) and lands_apart(throws))
+  claim if succeeds { result.throws == throws }
+
+  if not throws.any(throw => throw > 0) { fail Rejection.no_balls }
+  if find_clash(throws) is some((first, second)) { fail explain_clash(throws, first, second) }
+  Pattern { throws }
+}
+
+// Returns the positions of two throws that come down at the same place in the pattern.
+fn find_clash(throws: [Throw]) -> (Beat, Beat)? {
+  claim (result is none) == lands_apart(throws)
+
+  var throwers = List<Beat?>.filled(throws.size, none)
+  for beat, throw in throws {
+    invariant every slot, thrower in throwers {
+      if thrower is some(earlier) {
+        earlier < beat and (earlier + throws[earlier]) % throws.size == slot
+      }
+    }
+
+    landing = (beat + throw) % throws.size
+    if throwers[landing] is some(earlier) { return (earlier, beat) }
+    throwers[landing] = beat
+  }
+
+  none
+}
+
+fn explain_clash(throws: [Throw], one: Beat, other: Beat) -> Rejection {
+  // The throw that comes down sooner meets the other in a later repeat.
+  landing = max(one + throws[one], other + throws[other])
+  first = landing - max(throws[one], throws[other])
+  second = landing - min(throws[one], throws[other])
+  if second == landing { return :lands_on_a_rest(first, landing) }
+  :two_in_one_cup(first, second, landing)
+}
+
+pub fn Pattern.throw_on(self, beat: Beat) -> Throw { @throws[beat % @throws.size] }
+
+// However long the juggling goes on, no two balls come down on the same beat.
+pub proof fn no_two_balls_land_together(pattern: Pattern, first: Beat, second: Beat) {
+  require first != second
+
+  claim first + pattern.throw_on(first) != second + pattern.throw_on(second)
+}
+
+pub fn Pattern.ball_count(self) -> Size { @throws.sum() / @throws.size }
+
+// Whether this beat throws a ball that no earlier beat has thrown to it, as the first few do.
+pub fn Pattern.needs_new_ball(self, beat: Beat) -> Bool {
+  beat < max_throw
+    and @throw_on(beat) > 0
+    and not beat.any_below(earlier => earlier + @throw_on(earlier) == beat)
+}
+
+pub Pattern is Shown {
+  fn text(self) -> Text { @throws.map(throw => throw.to_radix(36)).join("") }
+}
