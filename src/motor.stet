@@ -1,0 +1,94 @@
+// The motor that slides a cup along its rail. It's given a whole stroke at a time, and its position
+// is worked out from that when it's needed, so the simulation has no time step.
+import ./units { Microns, Micros, Velocity, second }
+
+pub type TopSpeed = Int where 1 <= it <= 20_000_000
+pub type Acceleration = Int where 1 <= it <= 500  // In m/s².
+
+pub data Limits { speed: TopSpeed, acceleration: Acceleration }
+
+// What a motor's encoder reports.
+pub data Reading { position: Microns, velocity: Velocity }
+
+// A motor movement: ramp to `cruise`, hold that until `turn_after` has passed since the stroke
+// began, and then ramp to `finish`. Each ramp uses the motor's full acceleration.
+pub data Stroke { cruise: Velocity, turn_after: Size, finish: Velocity }
+
+pub type Slide { pub readonly limits: Limits, since: Micros, start: Reading, stroke: Stroke }
+  claim @start.velocity.abs() <= @limits.speed
+  claim @stroke.cruise.abs() <= @limits.speed and @stroke.finish.abs() <= @limits.speed
+
+pub fn Slide.new(limits: Limits, position: Microns) -> Slide {
+  stand_still = Stroke { cruise: 0, turn_after: 0, finish: 0 }
+  Slide { limits, since: 0, start: Reading { position, velocity: 0 }, stroke: stand_still }
+}
+
+// Abandons the current stroke for a new one. Like a real drive, it tops out if it's asked for more
+// speed than it has.
+pub fn Slide.follow(edit self, stroke: Stroke, now: Micros) {
+  // A cup never jumps, or changes speed in an instant.
+  claim @reading_at(now) == (old self).reading_at(now)
+  claim @limits == old @limits
+
+  top = @limits.speed
+  @start = @reading_at(now)
+  @since = now
+  @stroke = Stroke {
+    cruise: stroke.cruise.clamp(-top, top),
+    turn_after: stroke.turn_after,
+    finish: stroke.finish.clamp(-top, top),
+  }
+}
+
+pub fn Slide.reading_at(self, now: Micros) -> Reading {
+  require now >= @since
+
+  claim result.velocity.abs() <= @limits.speed
+  claim result.velocity == velocity_at(self, now)
+
+  @stroke.reading_after(now - @since, @start, @limits.acceleration)
+}
+
+spec fn velocity_at(slide: Slide, now: Micros) -> Velocity {
+  (stroke, acceleration) = (slide.stroke, slide.limits.acceleration)
+  time = now - slide.since
+  at_turn = toward(slide.start.velocity, stroke.cruise, acceleration * min(time, stroke.turn_after))
+  toward(at_turn, stroke.finish, acceleration * max(time - stroke.turn_after, 0))
+}
+
+spec fn toward(velocity: Velocity, goal: Velocity, change: Int) -> Velocity {
+  if velocity < goal { min(velocity + change, goal) } else { max(velocity - change, goal) }
+}
+
+pub proof fn acceleration_is_limited(slide: Slide, earlier: Micros, later: Micros) {
+  require slide.since <= earlier <= later
+
+  claim (velocity_at(slide, later) - velocity_at(slide, earlier)).abs()
+    <= slide.limits.acceleration * (later - earlier)
+}
+
+// Where a cup that began this stroke at `start` is after some time.
+pub fn Stroke.reading_after(
+  self,
+  time: Size,
+  start: Reading,
+  acceleration: Acceleration,
+) -> Reading {
+  if time <= @turn_after { return ramp(start, @cruise, time, acceleration) }
+  at_turn = ramp(start, @cruise, @turn_after, acceleration)
+  ramp(at_turn, @finish, time - @turn_after, acceleration)
+}
+
+// Speeds up or slows down to `goal`, and holds that for whatever is left of the time.
+fn ramp(start: Reading, goal: Velocity, time: Size, acceleration: Acceleration) -> Reading {
+  most = acceleration * time
+  change = (goal - start.velocity).clamp(-most, most)
+  velocity = start.velocity + change
+  lost_to_ramp = change * change.abs() / (2 * acceleration)
+  Reading { position: start.position + (velocity * time - lost_to_ramp) / second, velocity }
+}
+
+// Where the cup would come to rest if it braked now.
+pub fn Reading.stopping_point(self, acceleration: Acceleration) -> Microns {
+  @position + @velocity * @velocity.abs() / (2 * acceleration * second)
+}

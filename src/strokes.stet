@@ -1,0 +1,66 @@
+// Works out the two kinds of stroke that a cup makes. Both have closed forms, so a stroke can be
+// planned again whenever a sensor reports.
+import ./motor { Limits, Reading, Stroke }
+import ./units { Microns, Velocity, second }
+
+// The quickest stroke that brings a cup to rest at `target`.
+pub fn return_stroke(from: Reading, target: Microns, limits: Limits) -> Stroke {
+  acceleration = limits.acceleration
+  braking = from.velocity * from.velocity.abs() / 2
+  remaining = (target - from.position) * second * acceleration
+
+  // From here on, forward is the way that the cup has to be moving as it arrives.
+  forward = if remaining >= braking { 1 } else { -1 }
+  velocity = forward * from.velocity
+  peak_squared = forward * remaining + velocity * velocity / 2
+  peak = min(peak_squared.isqrt(), limits.speed)
+  cruise_time = if peak == 0 { 0 } else { (peak_squared - peak * peak) / (peak * acceleration) }
+  Stroke {
+    cruise: forward * peak,
+    turn_after: (peak - velocity).abs().ceil_div(acceleration) + cruise_time,
+    finish: 0,
+  }
+}
+
+// How long a stroke takes to reach its finishing speed, if it reaches its cruising speed first.
+pub fn duration(stroke: Stroke, limits: Limits) -> Size {
+  stroke.turn_after + (stroke.finish - stroke.cruise).abs().ceil_div(limits.acceleration)
+}
+
+// The stroke that passes through `release` when `time` is up. If the motor can't manage that, it
+// gets the velocity right first, and then the position as nearly as it can.
+pub fn throw_stroke(from: Reading, release: Reading, time: Size, limits: Limits) -> Stroke {
+  acceleration = limits.acceleration
+  slower = min(from.velocity, release.velocity)
+  faster = max(from.velocity, release.velocity)
+  spread = faster - slower
+
+  // The change of speed that's left over once the cup has got from one velocity to the other.
+  slack = acceleration * time - spread
+  if slack <= 0 {
+    return Stroke { cruise: release.velocity, turn_after: 0, finish: release.velocity }
+  }
+
+  // The distance that's covered grows with the cruising speed: in a straight line between the two
+  // velocities, and as a parabola outside them. Distances here are multiplied by the acceleration.
+  wanted = (release.position - from.position) * second * acceleration
+  at_slower = slower * acceleration * time + spread * spread / 2
+  at_faster = at_slower + spread * slack
+  ideal = if wanted > at_faster {
+    faster + extra_speed(wanted - at_faster, slack)
+  } else if wanted < at_slower {
+    slower - extra_speed(at_slower - wanted, slack)
+  } else {
+    slower + (wanted - at_slower) / slack
+  }
+
+  cruise = ideal.clamp(-limits.speed, limits.speed)
+  last_ramp = (release.velocity - cruise).abs().ceil_div(acceleration)
+  Stroke { cruise, turn_after: time - last_ramp, finish: release.velocity }
+}
+
+// Solves `extra * (slack - extra) == distance`, or comes as close as it can.
+fn extra_speed(distance: Int, slack: Velocity) -> Velocity {
+  discriminant = slack * slack - 4 * distance
+  if discriminant <= 0 { slack / 2 } else { (slack - discriminant.isqrt()) / 2 }
+}
