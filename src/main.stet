@@ -2,27 +2,39 @@
 import cli
 import io
 import system
+import ./machine { Machine }
 import ./pattern
+import ./plan { Plan, least_acceleration }
+import ./report
 
-// Simulates a juggling machine with two sliding cups and a few light beams.
+// Simulates a juggling machine with two sliding cups and a few light beams. A pattern has a digit
+// for each beat, which says how many beats that ball stays aloft, as in 3, 441 or 531.
 type Command =
-  | plan(pattern: Text)  // check a pattern, such as 3 or 441
+  | plan(pattern: Text, Machine)  // print the motor movements for a pattern
 
 Command is cli.Cli
 
+// Why the machine won't juggle, in words for the user.
+data Refusal { message: Text }
+
+fn make_plan(text: Str, machine: Machine) -> Plan {
+  rhythm = pattern.parse(text) catch e { fail Refusal { message: "{e}" } }
+  Plan(rhythm, machine) catch e {
+    least = least_acceleration(rhythm, machine) else fail Refusal { message: "{e}" }
+    fail Refusal { message: "{e}. It takes --accel {least}" }
+  }
+}
+
 fn perform(command: Command) {
   match command {
-    :plan(text) => {
-      rhythm = pattern.parse(text)
-      Console.print("Pattern {rhythm}: {rhythm.ball_count().with_noun("ball")}")
-    }
+    :plan(text, machine) => Console.print(report.plan_text(make_plan(text, machine)))
   }
 }
 
 fn main() -> u8 {
   command = cli.read<Command>("juggler") catch e { return cli.report(e) }
   perform(command) catch e {
-    return io.report(1, "juggler: {system.unquoted_line("{e}")}")
+    return io.report(1, "juggler: {system.unquoted_line(e.message)}")
   }
 
   0

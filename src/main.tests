@@ -11,6 +11,39 @@ test "a pattern that lands two balls in one cup is rejected" with scenarios {
   with_tool(() => {
     expect run_command("plan 43")
       == refusal("the balls thrown on beats 1 and 2 both land in the left cup on beat 5")
-    expect run_command("plan 441") == CommandResult { stdout: "Pattern 441: 3 balls\n" }
+  })
+}
+
+test "the plan for a three-ball cascade" with scenarios {
+  expected = """
+    Pattern 3: 3 balls, 300 ms a beat, slides of 2000 mm/s and 20 m/s²
+
+    beat  cup    stroke   motor (mm/s)                   ms  then
+       1  left   throw 3  676 until 188 ms, then 539    195  kick 3457 mm/s at -130 mm, to a height of 609 mm
+                 return   -1595 until 107 ms, then 0    186  wait at -250 mm
+       2  right  throw 3  -676 until 188 ms, then -539  195  kick 3457 mm/s at 130 mm, to a height of 609 mm
+                 return   1595 until 107 ms, then 0     186  wait at 250 mm
+
+    Positions are from the machine's middle, and to the right is positive.
+    With perfect throws, 8 m/s² would be enough. Catching bad ones takes more.
+
+    """
+  with_tool(() => {
+    expect run_command("plan 3") == CommandResult { stdout: expected }
+  })
+}
+
+test "motors that are too weak are refused, with what it would take" with scenarios {
+  with_tool(() => {
+    expect run_command("plan 441") == refusal("the throw on beat 3 needs --speed 3620")
+    expect run_command("plan 3 --accel 7")
+      == refusal("the left cup can't finish its throw stroke in time on beat 1. It takes --accel 8")
+    expect run_command("plan 3 --accel 8").exit_code == 0
+  })
+}
+
+test "a machine that can't be built is a usage error" with scenarios {
+  with_tool(() => {
+    expect run_command("plan 3 {each("--beat 0", "--ball 80", "--carry 210")}").exit_code == 2
   })
 }

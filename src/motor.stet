@@ -2,8 +2,10 @@
 // is worked out from that when it's needed, so the simulation has no time step.
 import ./units { Microns, Micros, Velocity, second }
 
+pub const max_acceleration = 500
+
 pub type TopSpeed = Int where 1 <= it <= 20_000_000
-pub type Acceleration = Int where 1 <= it <= 500  // In m/s².
+pub type Acceleration = Int where 1 <= it <= max_acceleration  // In m/s².
 
 pub data Limits { speed: TopSpeed, acceleration: Acceleration }
 

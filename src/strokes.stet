@@ -1,7 +1,8 @@
 // Works out the two kinds of stroke that a cup makes. Both have closed forms, so a stroke can be
 // planned again whenever a sensor reports.
+import ./machine { Rail }
 import ./motor { Limits, Reading, Stroke }
-import ./units { Microns, Velocity, second }
+import ./units { Microns, Velocity, millimeter, second }
 
 // The quickest stroke that brings a cup to rest at `target`.
 pub fn return_stroke(from: Reading, target: Microns, limits: Limits) -> Stroke {
@@ -63,4 +64,19 @@ pub fn throw_stroke(from: Reading, release: Reading, time: Size, limits: Limits)
 fn extra_speed(distance: Int, slack: Velocity) -> Velocity {
   discriminant = slack * slack - 4 * distance
   if discriminant <= 0 { slack / 2 } else { (slack - discriminant.isqrt()) / 2 }
+}
+
+// Whether a cup is within a millimeter, and a millimeter a second, of where it should be.
+pub fn is_close(actual: Reading, goal: Reading) -> Bool {
+  (actual.position - goal.position).abs() <= millimeter
+    and (actual.velocity - goal.velocity).abs() <= millimeter
+}
+
+// Whether a cup that can stop on its rail now still can throughout a stroke that lasts for `time`.
+// Its stopping point only moves one way before the turn, and one way after, so two tests cover it.
+pub fn stays_on(rail: Rail, stroke: Stroke, from: Reading, time: Size, limits: Limits) -> Bool {
+  [stroke.turn_after, time].all(moment => {
+    reading = stroke.reading_after(moment, from, limits.acceleration)
+    rail.has(reading.stopping_point(limits.acceleration))
+  })
 }

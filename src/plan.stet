@@ -1,0 +1,101 @@
+// Turns a pattern into the motor movements of a performance in which nothing goes wrong, or says
+// why the motors can't make them.
+import ./flight { Flight }
+import ./machine { Machine }
+import ./motor { Acceleration, Reading, Stroke, max_acceleration }
+import ./pattern { Beat, Pattern, cup_on }
+import ./strokes
+import ./units { Micros, Velocity, millimeter, mm }
+
+// One beat's work, from a catch at rest until the cup is back at rest for its next one.
+pub data Step { beat: Beat, flight: Flight, throw_stroke: Stroke, return_stroke: Stroke }
+
+pub type Obstacle =
+  | weak_kick(Velocity)
+  | slow_slide(Velocity)
+  | late_throw
+  | off_the_rail
+  | late_return
+
+pub data Infeasible { beat: Beat, obstacle: Obstacle }
+
+pub Infeasible is Shown {
+  fn text(self) -> Text {
+    (beat, cup) = (@beat + 1, cup_on(@beat).name)
+    match @obstacle {
+      :weak_kick(speed) => "the throw on beat {beat} needs --kick {speed.ceil_div(millimeter)}"
+      :slow_slide(speed) => "the throw on beat {beat} needs --speed {speed.ceil_div(millimeter)}"
+      :late_throw => "the {cup} cup can't finish its throw stroke in time on beat {beat}"
+      :off_the_rail => "the throw on beat {beat} would run the {cup} cup off its rail"
+      :late_return => "the {cup} cup can't get back in time after its throw on beat {beat}"
+    }
+  }
+}
+
+// A pattern, and a machine that can juggle it.
+pub type Plan {
+  pub readonly pattern: Pattern,
+  pub readonly machine: Machine,
+  pub readonly steps: List<Step>,  // One cycle's throws. A beat with a 0 has no step.
+}
+
+pub fn Plan.new(pattern: Pattern, machine: Machine) -> Plan {
+  // A pattern of odd length starts on the other cup the second time around.
+  cycle = pattern.throws.size * (1 + pattern.throws.size % 2)
+  var steps = List<Step>()
+  for beat in 0..cycle {
+    if pattern.throw_on(beat) > 0 { steps.push(plan_step(pattern, machine, beat)) }
+  }
+
+  Plan { pattern, machine, steps }
+}
+
+// The flight that a beat's throw is meant to have.
+pub fn intended_flight(pattern: Pattern, machine: Machine, beat: Beat) -> Flight {
+  landing = beat + pattern.throw_on(beat)
+  start = machine.throw_time(beat)
+  from = machine.throw_point(cup_on(beat))
+  to = machine.catch_point(cup_on(landing))
+  Flight { ..flight.between(from, to, machine.catch_time(landing) - start), start }
+}
+
+fn plan_step(pattern: Pattern, machine: Machine, beat: Beat) -> Step {
+  (cup, limits, dwell) = (cup_on(beat), machine.limits(), machine.dwell_time())
+  flight = intended_flight(pattern, machine, beat)
+  if flight.up > machine.top_kick() { fail Infeasible { beat, obstacle: :weak_kick(flight.up) } }
+  if flight.across.abs() > limits.speed {
+    fail Infeasible { beat, obstacle: :slow_slide(flight.across.abs()) }
+  }
+
+  home = Reading { position: machine.catch_point(cup), velocity: 0 }
+  goal = Reading { position: flight.from, velocity: flight.across }
+  throw_stroke = strokes.throw_stroke(home, goal, dwell, limits)
+  release = throw_stroke.reading_after(dwell, home, limits.acceleration)
+  if not strokes.is_close(release, goal) { fail Infeasible { beat, obstacle: :late_throw } }
+  if not strokes.stays_on(machine.usable_rail(cup), throw_stroke, home, dwell, limits) {
+    fail Infeasible { beat, obstacle: :off_the_rail }
+  }
+
+  return_stroke = strokes.return_stroke(release, home.position, limits)
+  if strokes.duration(return_stroke, limits) > time_to_next_catch(pattern, machine, beat) {
+    fail Infeasible { beat, obstacle: :late_return }
+  }
+
+  Step { beat, flight, throw_stroke, return_stroke }
+}
+
+fn time_to_next_catch(pattern: Pattern, machine: Machine, beat: Beat) -> Micros {
+  var next = beat + 2
+  while pattern.throw_on(next) == 0 { next += 2 }
+  machine.catch_time(next) - machine.throw_time(beat)
+}
+
+// The weakest motor that could follow the plan, with the rest of the machine as it is.
+pub fn least_acceleration(pattern: Pattern, machine: Machine) -> Acceleration? {
+  too_weak = max_acceleration.partition_point(below => {
+    _ = Plan(pattern, Machine { ..machine, accel: below + 1 }) catch _ { return true }
+    false
+  })
+
+  Acceleration.of(too_weak + 1)
+}

@@ -1,0 +1,42 @@
+const strong = Machine { beat: 400, dwell: 40, speed: 4000, accel: 60, kick: 12_000 }
+
+fn obstacle(text: Str, machine: Machine) -> Obstacle? {
+  rhythm = pattern.parse(text)
+  _ = Plan(rhythm, machine) catch e { return e.obstacle }
+  none
+}
+
+test "each throw lands on its beat, in that beat's cup" {
+  plan = Plan(pattern.parse("531"), strong)
+  expect plan.steps.size == 6
+  for at, (beats, place) in [(5, 1), (4, -1), (3, 1), (8, -1), (7, 1), (6, -1)] {
+    step = plan.steps[at]
+    expect (step.flight.landing_time() - beats * 400_000).abs() <= 1
+    expect (step.flight.landing_point() - place * 250_000).abs() <= 10
+  }
+}
+
+test "a beat with no ball has no step" {
+  expect Plan(pattern.parse("330"), Machine {}).steps.map(step => step.beat) == [0, 1, 3, 4]
+}
+
+test "each way that the motors can fall short" {
+  expect obstacle("3", Machine {}) is none
+  expect obstacle("7", Machine {}) is some(:weak_kick(_))
+  expect obstacle("3", Machine { speed: 500 }) is some(:slow_slide(_))
+  expect obstacle("3", Machine { accel: 5 }) == :late_throw
+  expect obstacle("1", Machine { beat: 600, speed: 3000, accel: 15 }) == :off_the_rail
+}
+
+table Sample | text: Str {
+  cascade    | "3"
+  fountain   | "4"
+  mixed      | "441"
+  with_rests | "40"
+}
+
+test "the least acceleration is the first that works" (sample: Sample, machine: Machine) {
+  works =
+    List.filled_by(500, i => obstacle(sample.text, Machine { ..machine, accel: i + 1 }) is none)
+  expect least_acceleration(pattern.parse(sample.text), machine) == works.find(true).map(i => i + 1)
+}
