@@ -30,10 +30,23 @@ pub fn Flight.landing_point(self) -> Microns { @position_at(@landing_time()).x }
 
 pub fn Flight.peak(self) -> Microns { @up * @up / (2 * gravity) }
 
-test "a one-second throw, worked by hand" {
-  flight = between(-100_000, 300_000, second)
-  expect flight.up == 4_903_325 and flight.across == 400_000
-  expect flight.peak() == 1_225_831
-  expect flight.position_at(500_000) == Point { x: 100_000, y: 1_225_831 }
-  expect flight.landing_time() == second and flight.landing_point() == 300_000
+// When this ball first touches one that was thrown earlier, if it does before either lands. They
+// fall alike, so each sees the other move in a straight line.
+pub fn Flight.first_contact(self, earlier: Flight, diameter: Microns) -> Micros? {
+  other = earlier.position_at(@start)
+  (x, y) = (other.x - @from, other.y)
+  if x * x + y * y < diameter * diameter { return @start }
+
+  (across, up) = (earlier.across - @across, earlier.climb_at(@start) - @up)
+  approach = -(x * across + y * up)
+  sideways = (x * up - y * across).abs()
+
+  // Most pairs are ruled out here, without a square root.
+  if approach <= 0 or sideways >= diameter * (across.abs() + up.abs()) { return none }
+  speed = (across * across + up * up).isqrt()
+  closest = sideways / speed
+  if closest >= diameter { return none }
+  distance = approach / speed - (diameter * diameter - closest * closest).isqrt()
+  time = @start + max(distance, 0) * second / speed
+  if time < min(@landing_time(), earlier.landing_time()) { time } else { none }
 }

@@ -71,6 +71,13 @@ pub fn Machine.rail(self, cup: Cup) -> Rail {
   }
 }
 
+pub fn cup_below(place: Microns) -> Cup {
+  if place < 0 { :left } else { :right }
+}
+
+// How far from the middle the posts that hold the beams are.
+pub fn Machine.post(self) -> Microns { @rail(:right).high + @cup * millimeter / 2 }
+
 // Strokes are planned a millimeter short of each end, which is far more than their rounding.
 pub fn Machine.usable_rail(self, cup: Cup) -> Rail { @rail(cup).widened(-millimeter) }
 

@@ -1,0 +1,142 @@
+// The real cups, balls and beams, with their seeded errors. As each ball is thrown, all that will
+// happen to it is worked out and put on an agenda, and time jumps from one event to the next.
+import random
+import ./balls { Airborne, Balls }
+import ./beam { Beam }
+import ./conditions { Conditions }
+import ./flight { Flight }
+import ./machine { Machine }
+import ./motor { Slide, Stroke }
+import ./pattern { Beat, Cup }
+import ./units { Microns, Micros, Velocity, millimeter }
+import ./wiring { Encoders }
+
+// What really happened. The controller is told only a part of it.
+pub type Happening =
+  | beam_broken(beam: Size, stamp: Micros, thrown_on: Beat)
+  | caught(Airborne, Cup, off_center: Microns)
+  | missed(Airborne)
+  | collided(Airborne, Airborne)
+
+type Event { time: Micros, thrown_on: Beat, kind: EventKind }
+type EventKind = report(beam: Size, stamp: Micros) | landing | collision(other: Beat)
+
+fn is_sooner(a: Event, b: Event) -> Bool { a.time < b.time }
+
+pub type World {
+  pub readonly balls: Balls,
+  pub readonly beams: List<Beam>,
+  machine: Machine,
+  conditions: Conditions,
+  slides: [Slide; 2],
+  agenda: Heap<Event>,
+  // These are apart so that a seed gives the same kicks whatever the beams see.
+  kick_errors: random.Rng,
+  beam_errors: random.Rng,
+}
+
+pub fn World.new(ball_count: Size, machine: Machine, conditions: Conditions, seed: u64) -> World {
+  limits = machine.limits()
+  World {
+    balls: Balls(ball_count),
+    beams: conditions.beams(machine),
+    machine,
+    conditions,
+    slides: [Slide(limits, machine.catch_point(:left)), Slide(limits, machine.catch_point(:right))],
+    agenda: Heap.of([], is_sooner),
+    kick_errors: random.stream(seed, 0),
+    beam_errors: random.stream(seed, 1),
+  }
+}
+
+pub fn World.encoders(self, now: Micros) -> Encoders {
+  Encoders { now, left: @slides[0].reading_at(now), right: @slides[1].reading_at(now) }
+}
+
+pub fn World.slide(edit self, cup: Cup, stroke: Stroke, now: Micros) {
+  @slides[Int(cup)].follow(stroke, now)
+}
+
+// Returns whether a ball went into the cup.
+pub fn World.feed(edit self, cup: Cup) -> Bool { @balls.feed(cup) }
+
+pub fn World.kick(edit self, cup: Cup, kick: Velocity, beat: Beat, now: Micros) -> Airborne {
+  require 0 < kick <= @machine.top_kick()
+
+  release = @slides[Int(cup)].reading_at(now)
+  worst = @conditions.worst_kick_error(kick)
+  across = release.velocity + draw_error(edit @kick_errors, worst)
+  up = kick + draw_error(edit @kick_errors, worst)
+  flight = Flight { start: now, from: release.position, across, up }
+
+  @agenda.push(Event { time: flight.landing_time(), thrown_on: beat, kind: :landing }, is_sooner)
+  @schedule_reports(flight, beat)
+  for other in @balls.flying {
+    if flight.first_contact(other.flight, @machine.ball * millimeter) is some(time) {
+      @agenda.push(Event { time, thrown_on: beat, kind: :collision(other.thrown_on) }, is_sooner)
+    }
+  }
+
+  @balls.throw(cup, beat, flight)
+}
+
+fn World.schedule_reports(edit self, flight: Flight, thrown_on: Beat) {
+  for index, beam in @beams {
+    beam.each_crossing(flight, crossing => {
+      if @beam_errors.below(100) < @conditions.miss { return }
+      stamp = crossing + draw_error(edit @beam_errors, @conditions.jitter)
+      time = crossing + @conditions.report_delay()
+      @agenda.push(Event { time, thrown_on, kind: :report(index, stamp) }, is_sooner)
+    })
+  }
+}
+
+// Small errors are likelier than large ones, and none is beyond `worst`.
+fn draw_error(edit rng: random.Rng, worst: Int) -> Int {
+  rng.below(worst + 1) - rng.below(worst + 1)
+}
+
+// Carries out the next event, if there's one by the deadline, and returns it with its time.
+pub fn World.step(edit self, deadline: Micros) -> (Micros, Happening)? {
+  if (try @agenda.peek()).time > deadline { return none }
+  event = try @agenda.pop(is_sooner)
+  happening: Happening = match event.kind {
+    :report(beam, stamp) => :beam_broken(beam, stamp, event.thrown_on)
+    :landing => @land(event.thrown_on, event.time)
+    :collision(other) =>
+      :collided(@knock_down(other, event.time), @knock_down(event.thrown_on, event.time))
+  }
+
+  (event.time, happening)
+}
+
+fn World.land(edit self, thrown_on: Beat, now: Micros) -> Happening {
+  airborne = @balls.thrown_on(thrown_on)
+  place = airborne.flight.landing_point()
+  cup = machine.cup_below(place)
+  off_center = (place - @slides[Int(cup)].reading_at(now).position).abs()
+  if off_center > @machine.catch_radius() or @balls.in_cup(cup) is not none {
+    @balls.drop(thrown_on)
+    return :missed(airborne)
+  }
+
+  @balls.catch_in(cup, thrown_on)
+  :caught(airborne, cup, off_center)
+}
+
+// Takes a ball out of play in midair. Reports of the beams that it has already broken still arrive.
+fn World.knock_down(edit self, thrown_on: Beat, now: Micros) -> Airborne {
+  last_report = now + @conditions.report_delay()
+  @agenda.retain(
+    event => match event.kind {
+      :report(_, _) => event.thrown_on != thrown_on or event.time <= last_report
+      :landing => event.thrown_on != thrown_on
+      :collision(other) => event.thrown_on != thrown_on and other != thrown_on
+    },
+    is_sooner,
+  )
+
+  airborne = @balls.thrown_on(thrown_on)
+  @balls.drop(thrown_on)
+  airborne
+}

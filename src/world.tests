@@ -1,0 +1,68 @@
+const perfect = Conditions { throw_error: 0, jitter: 0, miss: 0 }
+const one_second_kick = 4_903_325
+
+// A world in which the left cup has just kicked a ball straight up.
+fn after_a_kick(conditions: Conditions, seed: u64 = 1) -> World {
+  var world = World(2, Machine {}, conditions, seed)
+  expect world.feed(:left)
+  _ = world.kick(:left, one_second_kick, 0, 0)
+  world
+}
+
+fn World.play_out(edit self) -> List<(Micros, Happening)> {
+  var happenings = List<(Micros, Happening)>()
+  while @step(Int.max_value()) is some(next) { happenings.push(next) }
+  happenings
+}
+
+test "a ball breaks each beam twice, and falls back into a cup that waits" {
+  var world = after_a_kick(perfect)
+  happenings = world.play_out()
+  expect happenings.size == 7
+  for (time, happening) in happenings[..6] {
+    expect happening is :beam_broken(_, stamp, 0) and time == stamp + 2000
+  }
+
+  expect happenings[6] is (1_000_000, :caught(_, :left, 0))
+}
+
+test "a ball goes in only if all of it is over the mouth" {
+  for (shift, dropped) in [(19_900, 0), (-19_900, 0), (20_100, 1), (-20_100, 1)] {
+    var world = after_a_kick(perfect)
+    world.slide(:left, Stroke { cruise: shift * 10, turn_after: 100_000, finish: 0 }, 0)
+    _ = world.play_out()
+    expect world.balls.tally() == balls.Tally { held: 2 - dropped, flying: 0, dropped }
+  }
+}
+
+test "a full cup can't catch" {
+  var world = after_a_kick(perfect)
+  expect world.feed(:left)
+  expect world.play_out().last() is some((_, :missed(_)))
+}
+
+test "balls that collide are dropped, and break no more beams" {
+  var world = after_a_kick(Conditions { ..perfect, delay: 1000 })
+  expect world.feed(:left)
+  _ = world.kick(:left, one_second_kick, 2, 400_000)
+
+  // They'd be level at 700 ms, closing at 3.9 m/s, so they touch 10 ms before.
+  happenings = world.play_out()
+  expect happenings[0] is (time, :collided(_, _)) and units.ms(time) == "690"
+  expect happenings.size == 1 + 2 * 3
+  expect world.balls.tally().dropped == 2
+}
+
+test "errors stay within their limits, and have the spread that the controller expects" {
+  var rng = random.new(1)
+  errors = List.filled_by(20_000, _ => draw_error(edit rng, 12_000))
+  expect errors.all(error => error.abs() <= 12_000)
+  expect (errors.sum() / errors.size).abs() < 100
+  deviation = (errors.sum(error => error * error) / errors.size).isqrt()
+  expect (deviation - conditions.spread(12_000)).abs() < 100
+}
+
+test "beams that always miss report nothing" {
+  var world = after_a_kick(Conditions { ..perfect, miss: 100 })
+  expect world.play_out().size == 1
+}
