@@ -1,0 +1,170 @@
+// The machine's brain. It's given the plan, the data sheet, its clock and its sensors' signals, and
+// it answers with orders. It never sees the world or the seed.
+import ./beam { Beam }
+import ./conditions { Conditions, spread }
+import ./estimator { Estimate, Sighting }
+import ./flight { Flight }
+import ./machine { Machine }
+import ./motor { Reading }
+import ./pattern { Beat, Cup, Pattern, cup_on }
+import ./plan { Plan, intended_flight }
+import ./strokes
+import ./units { Microns, Micros }
+import ./wiring { Encoders, Order, Signal }
+
+// A ball that the controller believes to be in the air.
+pub data Track { thrown_on: Beat, due: Beat, estimate: Estimate, sightings: Size = 0 }
+
+// `target` is where the cup is heading to catch, and none during a throw stroke.
+type CupState { is_loaded: Bool = false, target: Microns? }
+
+pub type Controller {
+  pattern: Pattern,
+  machine: Machine,
+  conditions: Conditions,
+  beams: List<Beam>,
+  pub readonly beat: Beat = 0,  // The beat whose throw is next.
+  has_beat_begun: Bool = false,
+  cups: [CupState; 2],
+  tracks: List<Track> = [],
+}
+
+pub fn Controller.new(plan: Plan, conditions: Conditions) -> Controller {
+  machine = plan.machine
+  Controller {
+    pattern: plan.pattern,
+    machine,
+    conditions,
+    beams: conditions.beams(machine),
+    cups: [
+      CupState { target: machine.catch_point(:left) },
+      CupState { target: machine.catch_point(:right) },
+    ],
+  }
+}
+
+// When `wake` has to be called next: as each beat begins, and again for its throw.
+pub fn Controller.next_alarm(self) -> Micros {
+  if @has_beat_begun { @machine.throw_time(@beat) } else { @machine.catch_time(@beat) }
+}
+
+pub fn Controller.wake(edit self, encoders: Encoders, edit orders: List<Order>) {
+  require encoders.now == @next_alarm()
+
+  (beat, cup) = (@beat, cup_on(@beat))
+  if not @has_beat_begun {
+    @has_beat_begun = true
+    if @pattern.needs_new_ball(beat) { orders.push(:feed(cup)) }
+    return
+  }
+
+  if @cups[Int(cup)].is_loaded and @pattern.throw_on(beat) > 0 {
+    @throw(cup, encoders, edit orders)
+  }
+
+  // A ball that hasn't come by now is given up for lost.
+  @forget(beat)
+  @beat += 1
+  @has_beat_begun = false
+  @cups[Int(cup)].target = none
+  for each in Cup.all { @steer(each, encoders, edit orders) }
+}
+
+// Returns the beat of the throw that a broken beam was put down to, if it was put down to one.
+pub fn Controller.hear(
+  edit self,
+  signal: Signal,
+  encoders: Encoders,
+  edit orders: List<Order>,
+) -> Beat? {
+  match signal {
+    :cup_loaded(cup) => {
+      @cups[Int(cup)].is_loaded = true
+      @forget(@next_beat(cup))
+      @steer(cup, encoders, edit orders)
+      none
+    }
+    :beam_broken(index, time) => {
+      sighting = Sighting { beam: @beams[index], time, timing_spread: spread(@conditions.jitter) }
+      edit track = @tracks[try @only_explanation(sighting)]
+      track.estimate.update(sighting)
+      track.sightings += 1
+      (thrown_on, due) = (track.thrown_on, track.due)
+      if due <= @beat + 1 { @steer(cup_on(due), encoders, edit orders) }
+      thrown_on
+    }
+  }
+}
+
+pub fn Controller.track_due(self, beat: Beat) -> read Track? {
+  @tracks.first_where(track => track.due == beat)
+}
+
+// The beat that this cup is working toward.
+pub fn Controller.next_beat(self, cup: Cup) -> Beat {
+  if cup_on(@beat) == cup { @beat } else { @beat + 1 }
+}
+
+// A sighting that two balls could explain is ignored, since the wrong guess would spoil a track.
+fn Controller.only_explanation(self, sighting: Sighting) -> Size? {
+  var found: Size? = none
+  for at, track in @tracks {
+    if not track.estimate.explains(sighting) { continue }
+    if found is not none { return none }
+    found = at
+  }
+
+  found
+}
+
+fn Controller.throw(edit self, cup: Cup, encoders: Encoders, edit orders: List<Order>) {
+  kick = intended_flight(@pattern, @machine, @beat).up
+  orders.push(:kick(cup, kick))
+  @cups[Int(cup)].is_loaded = false
+
+  // The stroke may have fallen short, so the track starts from where the cup really is.
+  release = encoders.of(cup)
+  launch = Flight {
+    start: encoders.now,
+    from: release.position,
+    across: release.velocity,
+    up: kick,
+  }
+
+  estimate = Estimate(launch, spread(@conditions.worst_kick_error(kick)))
+  @tracks.push(Track { thrown_on: @beat, due: @beat + @pattern.throw_on(@beat), estimate })
+}
+
+fn Controller.forget(edit self, due: Beat) {
+  if @tracks.find_where(track => track.due == due) is some(at) { _ = @tracks.swap_remove(at) }
+}
+
+// Starts a cup's throw stroke if it has a ball to throw, and otherwise sends it to its next catch.
+fn Controller.steer(edit self, cup: Cup, encoders: Encoders, edit orders: List<Order>) {
+  (beat, from, limits) = (@next_beat(cup), encoders.of(cup), @machine.limits())
+  rail = @machine.usable_rail(cup)
+  if @cups[Int(cup)].is_loaded and @pattern.throw_on(beat) > 0 {
+    intended = intended_flight(@pattern, @machine, beat)
+    release = Reading { position: intended.from, velocity: intended.across }
+    time = intended.start - encoders.now
+    stroke = strokes.throw_stroke(from, release, time, limits)
+
+    // A catch in a bad place may leave no safe way to throw. Then the rail matters more than the
+    // ball.
+    if strokes.stays_on(rail, stroke, from, time, limits) {
+      @cups[Int(cup)].target = none
+      orders.push(:slide(cup, stroke))
+      return
+    }
+  }
+
+  target = if @track_due(beat) is some(track) {
+    rail.nearest(track.estimate.flight.landing_point())
+  } else {
+    @machine.catch_point(cup)
+  }
+
+  if @cups[Int(cup)].target == target { return }
+  @cups[Int(cup)].target = target
+  orders.push(:slide(cup, strokes.return_stroke(from, target, limits)))
+}
