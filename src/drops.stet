@@ -1,0 +1,54 @@
+// Works out why a ball was dropped, by setting the truth beside what the controller believed.
+import ./balls { Airborne, Ball }
+import ./machine { Machine }
+import ./pattern { Beat, cup_on }
+import ./units { Microns, Micros }
+
+pub table Cause | label: Str {
+  collision     | "collision"
+  rushed_throw  | "rushed throw"
+  out_of_reach  | "out of reach"
+  too_early     | "too early"
+  too_late      | "too late"
+  cup_full      | "cup full"
+  slow_motor    | "slow motor"
+  unseen        | "unseen"
+  mixed_up      | "mixed up"
+  misjudged     | "misjudged"
+}
+
+// The controller's last word on a ball.
+pub data Belief { landing_point: Microns, sightings: Size }
+
+// The facts about a ball that came down without being caught.
+pub data Miss {
+  due: Beat,
+  landing_point: Microns,
+  aimed_at: Microns,      // Where the throw stroke would have sent it, with a perfect kick.
+  cup_position: Microns,  // This and the next two are about the cup that it was meant for.
+  is_cup_full: Bool,
+  cup_beat: Beat,  // The beat that the cup was working toward.
+  belief: Belief?,
+  is_mixed_up: Bool,  // Whether another ball's sighting was put down to it.
+}
+
+pub type Mishap = hit(other: Ball, height: Microns) | missed(Miss)
+
+pub data Drop { airborne: Airborne, time: Micros, cause: Cause, mishap: Mishap }
+
+// When several things went wrong, this names the first that would have lost the ball by itself.
+pub fn diagnose(miss: Miss, machine: Machine) -> Cause {
+  (cup, radius) = (cup_on(miss.due), machine.catch_radius())
+  if not machine.usable_rail(cup).widened(radius).has(miss.landing_point) {
+    was_rushed = (miss.aimed_at - machine.catch_point(cup)).abs() > radius
+    return if was_rushed { :rushed_throw } else { :out_of_reach }
+  }
+
+  if miss.cup_beat < miss.due { return :too_early }
+  if miss.cup_beat > miss.due { return :too_late }
+  if miss.is_cup_full { return :cup_full }
+
+  belief = miss.belief else panic("a ball is tracked until its beat passes or its cup is filled")
+  if (belief.landing_point - miss.landing_point).abs() <= radius { return :slow_motor }
+  if miss.is_mixed_up { :mixed_up } else if belief.sightings == 0 { :unseen } else { :misjudged }
+}
