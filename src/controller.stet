@@ -35,7 +35,7 @@ pub fn Controller.new(plan: Plan, conditions: Conditions) -> Controller {
     pattern: plan.pattern,
     machine,
     conditions,
-    beams: conditions.beams(machine),
+    beams: conditions.beams(plan),
     cups: [
       CupState { target: machine.catch_point(:left) },
       CupState { target: machine.catch_point(:right) },

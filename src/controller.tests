@@ -9,8 +9,8 @@ fn bench(text: Str) -> Bench {
 fn at_home(now: Micros) -> Encoders {
   Encoders {
     now,
-    left: Reading { position: -250_000, velocity: 0 },
-    right: Reading { position: 250_000, velocity: 0 },
+    left: Reading { position: -300_000, velocity: 0 },
+    right: Reading { position: 300_000, velocity: 0 },
   }
 }
 
@@ -36,7 +36,7 @@ fn Bench.throw_first_ball(edit self) -> Flight {
   @controller.wake(Encoders { ..at_home(flight.start), left }, edit orders)
   expect orders == [
     :kick(:left, flight.up),
-    :slide(:left, strokes.return_stroke(left, -250_000, Machine {}.limits())),
+    :slide(:left, strokes.return_stroke(left, -300_000, Machine {}.limits())),
   ]
   flight
 }
@@ -57,22 +57,22 @@ test "a throw is believed to be perfect until the beams say otherwise" {
   intended = cascade.throw_first_ball()
   expect cascade.controller.track_due(3)?.estimate.flight == intended
 
-  truth = Flight { ..intended, across: intended.across + 80_000 }
+  truth = Flight { ..intended, across: intended.across + 30_000 }
   for index, beam in cascade.controller.beams.map(beam => beam) {
     beam.each_crossing(truth, time => {
-      if time < 500_000 { _ = cascade.hear(:beam_broken(index, time), 500_000) }
+      if time < 600_000 { _ = cascade.hear(:beam_broken(index, time), 600_000) }
     })
   }
 
   track = cascade.controller.track_due(3) else panic("the ball is tracked")
-  expect track.sightings == 3
+  expect track.sightings == 4
   expect (track.estimate.flight.landing_point() - truth.landing_point()).abs() < 3000
 }
 
 test "a beam that no ball explains is ignored" {
   var cascade = bench("3")
   intended = cascade.throw_first_ball()
-  expect cascade.hear(:beam_broken(0, 290_000), 292_000).is_empty()
+  expect cascade.hear(:beam_broken(0, 400_000), 402_000).is_empty()
   expect cascade.controller.track_due(3)?.estimate.flight == intended
 }
 

@@ -10,7 +10,7 @@ const near_miss = Miss {
   is_mixed_up: false,
 }
 
-fn cause(miss: Miss) -> Cause { diagnose(miss, Machine {}) }
+fn cause(miss: Miss) -> Cause { diagnose(miss, Machine { width: 500 }) }
 
 test "the motor is blamed only if the prediction was good enough to catch with" {
   expect cause(near_miss) == :slow_motor

@@ -14,13 +14,13 @@ pub type Carry = Int where 0 <= it <= 2000
 pub type Diameter = Int where 1 <= it <= 1000
 
 pub data Machine {
-  beat: BeatLength = 300,    // the length of a beat
-  dwell: Dwell = 65,         // how much of its beat a ball spends in the cup
+  beat: BeatLength = 320,    // the length of a beat
+  dwell: Dwell = 70,         // how much of its beat a ball spends in the cup
   speed: SlideSpeed = 2000,  // the top speed of a cup along its rail
   accel: Acceleration = 20,  // the hardest that a cup can speed up or brake
   kick: KickSpeed = 8000,    // the fastest that a cup can kick a ball upward
-  width: Width = 500,        // the distance between the two catching points
-  carry: Carry = 120,        // how far inward a cup carries a ball to throw it
+  width: Width = 600,        // the distance between the two catching points
+  carry: Carry = 180,        // how far inward a cup carries a ball to throw it
   cup: Diameter = 80,        // the width of a cup's mouth
   ball: Diameter = 40,       // the width of a ball
 }

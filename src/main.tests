@@ -16,16 +16,16 @@ test "a pattern that lands two balls in one cup is rejected" with scenarios {
 
 test "the plan for a three-ball cascade" with scenarios {
   expected = """
-    Pattern 3: 3 balls, 300 ms a beat, slides of 2000 mm/s and 20 m/s²
+    Pattern 3: 3 balls, 320 ms a beat, slides of 2000 mm/s and 20 m/s²
 
     beat  cup    stroke   motor (mm/s)                   ms  then
-       1  left   throw 3  676 until 188 ms, then 539    195  kick 3457 mm/s at -130 mm, to a height of 609 mm
-                 return   -1595 until 107 ms, then 0    186  wait at -250 mm
-       2  right  throw 3  -676 until 188 ms, then -539  195  kick 3457 mm/s at 130 mm, to a height of 609 mm
-                 return   1595 until 107 ms, then 0     186  wait at 250 mm
+       1  left   throw 3  908 until 207 ms, then 571    224  kick 3609 mm/s at -120 mm, to a height of 664 mm
+                 return   -1940 until 126 ms, then 0    223  wait at -300 mm
+       2  right  throw 3  -908 until 207 ms, then -571  224  kick 3609 mm/s at 120 mm, to a height of 664 mm
+                 return   1940 until 126 ms, then 0     223  wait at 300 mm
 
     Positions are from the machine's middle, and to the right is positive.
-    With perfect throws, 8 m/s² would be enough. Catching bad ones takes more.
+    With perfect throws, 10 m/s² would be enough. Catching bad ones takes more.
 
     """
   with_tool(() => {
@@ -35,15 +35,16 @@ test "the plan for a three-ball cascade" with scenarios {
 
 test "motors that are too weak are refused, with what it would take" with scenarios {
   with_tool(() => {
-    expect run_command("plan 441") == refusal("the throw on beat 3 needs --speed 3620")
-    expect run_command("plan 3 --accel 7")
-      == refusal("the left cup can't finish its throw stroke in time on beat 1. It takes --accel 8")
-    expect run_command("plan 3 --accel 8").exit_code == 0
+    expect run_command("plan 441") == refusal("the throw on beat 3 needs --speed 4375")
+    expect run_command("plan 3 --accel 9") == refusal(
+      "the left cup can't finish its throw stroke in time on beat 1. It takes --accel 10"
+    )
+    expect run_command("plan 3 --accel 10").exit_code == 0
   })
 }
 
 test "a machine that can't be built is a usage error" with scenarios {
   with_tool(() => {
-    expect run_command("plan 3 {each("--beat 0", "--ball 80", "--carry 210")}").exit_code == 2
+    expect run_command("plan 3 {each("--beat 0", "--ball 80", "--carry 260")}").exit_code == 2
   })
 }

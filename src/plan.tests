@@ -12,7 +12,7 @@ test "each throw lands on its beat, in that beat's cup" {
   for at, (beats, place) in [(5, 1), (4, -1), (3, 1), (8, -1), (7, 1), (6, -1)] {
     step = plan.steps[at]
     expect (step.flight.landing_time() - beats * 400_000).abs() <= 1
-    expect (step.flight.landing_point() - place * 250_000).abs() <= 10
+    expect (step.flight.landing_point() - place * 300_000).abs() <= 10
   }
 }
 

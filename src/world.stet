@@ -8,6 +8,7 @@ import ./flight { Flight }
 import ./machine { Machine }
 import ./motor { Slide, Stroke }
 import ./pattern { Beat, Cup }
+import ./plan { Plan }
 import ./units { Microns, Micros, Velocity, millimeter }
 import ./wiring { Encoders }
 
@@ -35,11 +36,11 @@ pub type World {
   beam_errors: random.Rng,
 }
 
-pub fn World.new(ball_count: Size, machine: Machine, conditions: Conditions, seed: u64) -> World {
-  limits = machine.limits()
+pub fn World.new(plan: Plan, conditions: Conditions, seed: u64) -> World {
+  (machine, limits) = (plan.machine, plan.machine.limits())
   World {
-    balls: Balls(ball_count),
-    beams: conditions.beams(machine),
+    balls: Balls(plan.pattern.ball_count()),
+    beams: conditions.beams(plan),
     machine,
     conditions,
     slides: [Slide(limits, machine.catch_point(:left)), Slide(limits, machine.catch_point(:right))],

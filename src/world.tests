@@ -1,9 +1,17 @@
-const perfect = Conditions { throw_error: 0, jitter: 0, miss: 0 }
+import ./conditions { BeamEnds }
+
+const three_beams: List<BeamEnds> = [
+  BeamEnds { left: 150, right: 150 },
+  BeamEnds { left: 50, right: 550 },
+  BeamEnds { left: 550, right: 50 },
+]
+
+const perfect = Conditions { throw_error: 0, jitter: 0, miss: 0, beam: three_beams }
 const one_second_kick = 4_903_325
 
 // A world in which the left cup has just kicked a ball straight up.
 fn after_a_kick(conditions: Conditions, seed: u64 = 1) -> World {
-  var world = World(2, Machine {}, conditions, seed)
+  var world = World(Plan(pattern.parse("2"), Machine {}), conditions, seed)
   expect world.feed(:left)
   _ = world.kick(:left, one_second_kick, 0, 0)
   world
