@@ -5,7 +5,6 @@ import ./conditions { Conditions, spread }
 import ./estimator { Estimate, Sighting }
 import ./flight { Flight }
 import ./machine { Machine }
-import ./motor { Reading }
 import ./pattern { Beat, Cup, Pattern, cup_on }
 import ./plan { Plan, intended_flight }
 import ./strokes
@@ -145,9 +144,8 @@ fn Controller.steer(edit self, cup: Cup, encoders: Encoders, edit orders: List<O
   rail = @machine.usable_rail(cup)
   if @cups[Int(cup)].is_loaded and @pattern.throw_on(beat) > 0 {
     intended = intended_flight(@pattern, @machine, beat)
-    release = Reading { position: intended.from, velocity: intended.across }
     time = intended.start - encoders.now
-    stroke = strokes.throw_stroke(from, release, time, limits)
+    stroke = strokes.throw_stroke(from, intended.release(), time, limits)
 
     // A catch in a bad place may leave no safe way to throw. Then the rail matters more than the
     // ball.

@@ -1,3 +1,5 @@
+import ./motor { Reading }
+
 // A controller on the bench, with made-up signals and encoders that stand still.
 type Bench { controller: Controller, plan: Plan }
 
@@ -32,7 +34,7 @@ fn Bench.throw_first_ball(edit self) -> Flight {
   _ = @hear(:cup_loaded(:left), 0)
   flight = @plan.steps[0].flight
   var orders = List<Order>()
-  left = Reading { position: flight.from, velocity: flight.across }
+  left = flight.release()
   @controller.wake(Encoders { ..at_home(flight.start), left }, edit orders)
   expect orders == [
     :kick(:left, flight.up),

@@ -1,8 +1,9 @@
 // Works out why a ball was dropped, by setting the truth beside what the controller believed.
 import ./balls { Airborne, Ball }
+import ./flight { Flight }
 import ./machine { Machine }
 import ./pattern { Beat, cup_on }
-import ./units { Microns, Micros }
+import ./units { Microns, Micros, millimeter }
 
 pub table Cause | label: Str {
   collision     | "collision"
@@ -24,8 +25,8 @@ pub data Belief { landing_point: Microns, sightings: Size }
 pub data Miss {
   due: Beat,
   landing_point: Microns,
-  aimed_at: Microns,      // Where the throw stroke would have sent it, with a perfect kick.
-  cup_position: Microns,  // This and the next two are about the cup that it was meant for.
+  unrushed_landing: Microns,  // Where the same kick would have sent it after a finished stroke.
+  cup_position: Microns,      // This and the next two are about the cup that it was meant for.
   is_cup_full: Bool,
   cup_beat: Beat,  // The beat that the cup was working toward.
   belief: Belief?,
@@ -37,11 +38,11 @@ pub type Mishap = hit(other: Ball, height: Microns) | missed(Miss)
 pub data Drop { airborne: Airborne, time: Micros, cause: Cause, mishap: Mishap }
 
 // When several things went wrong, this names the first that would have lost the ball by itself.
-pub fn diagnose(miss: Miss, machine: Machine) -> Cause {
+pub fn diagnose_miss(miss: Miss, machine: Machine) -> Cause {
   (cup, radius) = (cup_on(miss.due), machine.catch_radius())
-  if not machine.usable_rail(cup).widened(radius).has(miss.landing_point) {
-    was_rushed = (miss.aimed_at - machine.catch_point(cup)).abs() > radius
-    return if was_rushed { :rushed_throw } else { :out_of_reach }
+  reach = machine.usable_rail(cup).widened(radius)
+  if not reach.has(miss.landing_point) {
+    return if reach.has(miss.unrushed_landing) { :rushed_throw } else { :out_of_reach }
   }
 
   if miss.cup_beat < miss.due { return :too_early }
@@ -51,4 +52,14 @@ pub fn diagnose(miss: Miss, machine: Machine) -> Cause {
   belief = miss.belief else panic("a ball is tracked until its beat passes or its cup is filled")
   if (belief.landing_point - miss.landing_point).abs() <= radius { return :slow_motor }
   if miss.is_mixed_up { :mixed_up } else if belief.sightings == 0 { :unseen } else { :misjudged }
+}
+
+// Takes the flights that two balls that collided would have had after finished throw strokes. If
+// those are clear of each other, the motors are to blame.
+pub fn diagnose_collision(earlier: Flight, later: Flight, machine: Machine) -> Cause {
+  if later.first_contact(earlier, machine.ball * millimeter) is none {
+    :rushed_throw
+  } else {
+    :collision
+  }
 }

@@ -2,7 +2,7 @@
 const near_miss = Miss {
   due: 5,
   landing_point: 300_000,
-  aimed_at: 250_000,
+  unrushed_landing: 300_000,
   cup_position: 270_000,
   is_cup_full: false,
   cup_beat: 5,
@@ -10,7 +10,7 @@ const near_miss = Miss {
   is_mixed_up: false,
 }
 
-fn cause(miss: Miss) -> Cause { diagnose(miss, Machine { width: 500 }) }
+fn cause(miss: Miss) -> Cause { diagnose_miss(miss, Machine { width: 500 }) }
 
 test "the motor is blamed only if the prediction was good enough to catch with" {
   expect cause(near_miss) == :slow_motor
@@ -24,12 +24,20 @@ test "the motor is blamed only if the prediction was good enough to catch with" 
 
 test "a ball beyond the rail is blamed on the stroke if that was off, and otherwise on the kick" {
   wide = Miss { ..near_miss, landing_point: each(400_000, 10_000, -250_000) }
-  expect cause(wide) == :out_of_reach
-  expect cause(Miss { ..wide, aimed_at: 300_000 }) == :rushed_throw
+  expect cause(Miss { ..wide, unrushed_landing: wide.landing_point }) == :out_of_reach
+  expect cause(wide) == :rushed_throw
 }
 
 test "a cup that was busy" {
   expect cause(Miss { ..near_miss, cup_beat: 3 }) == :too_early
   expect cause(Miss { ..near_miss, cup_beat: 7, belief: none }) == :too_late
   expect cause(Miss { ..near_miss, is_cup_full: true, belief: none }) == :cup_full
+}
+
+test "a collision is blamed on the strokes if finishing them would have avoided it" {
+  column = flight.between(0, 0, 1_000_000)
+  expect diagnose_collision(column, Flight { ..column, start: 400_000, from: 39_000 }, Machine {})
+    == :collision
+  expect diagnose_collision(column, Flight { ..column, start: 400_000, from: 41_000 }, Machine {})
+    == :rushed_throw
 }

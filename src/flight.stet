@@ -1,5 +1,6 @@
 // A ball's path through the air, from the height of the cups' rims back down to it. A Flight may
 // be a plan, the truth or an estimate.
+import ./motor { Reading }
 import ./units { Microns, Micros, Velocity, second }
 
 pub const gravity = 9_806_650  // In micrometers a second, each second.
@@ -15,6 +16,9 @@ pub fn between(from: Microns, to: Microns, duration: Micros) -> Flight {
   across = (to - from) * second / duration
   Flight { start: 0, from, across, up: gravity * duration / (2 * second) }
 }
+
+// Where a cup has to be, and how fast it has to be sliding, to start this flight.
+pub fn Flight.release(self) -> Reading { Reading { position: @from, velocity: @across } }
 
 pub fn Flight.position_at(self, time: Micros) -> Point {
   age = time - @start

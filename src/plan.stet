@@ -68,7 +68,7 @@ fn plan_step(pattern: Pattern, machine: Machine, beat: Beat) -> Step {
   }
 
   home = Reading { position: machine.catch_point(cup), velocity: 0 }
-  goal = Reading { position: flight.from, velocity: flight.across }
+  goal = flight.release()
   throw_stroke = strokes.throw_stroke(home, goal, dwell, limits)
   release = throw_stroke.reading_after(dwell, home, limits.acceleration)
   if not strokes.is_close(release, goal) { fail Infeasible { beat, obstacle: :late_throw } }

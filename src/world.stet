@@ -17,7 +17,7 @@ pub type Happening =
   | beam_broken(beam: Size, stamp: Micros, thrown_on: Beat)
   | caught(Airborne, Cup, off_center: Microns)
   | missed(Airborne)
-  | collided(Airborne, Airborne)
+  | collided(earlier: Airborne, later: Airborne)
 
 type Event { time: Micros, thrown_on: Beat, kind: EventKind }
 type EventKind = report(beam: Size, stamp: Micros) | landing | collision(other: Beat)

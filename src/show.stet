@@ -1,0 +1,203 @@
+// Runs the world and the controller together, and keeps the score. This is the only module that
+// sees both, and all that it passes to the controller is signals and encoder readings.
+import ./balls { Airborne }
+import ./conditions { Conditions }
+import ./controller { Controller }
+import ./drops { Belief, Cause, Drop, Miss, Mishap }
+import ./flight { Flight }
+import ./pattern { Beat, Cup, cup_on }
+import ./plan { Plan, intended_flight }
+import ./strokes
+import ./units { Microns, Micros, Velocity }
+import ./wiring { Order, Signal }
+import ./world { Happening, World }
+
+pub type BeatCount = Int where 1 <= it <= 1_000_000_000
+
+// `off_plan` is how far from the catching point the ball came down.
+pub data Catch {
+  airborne: Airborne,
+  time: Micros,
+  cup: Cup,
+  off_plan: Microns,
+  off_center: Microns,
+}
+
+pub type Outcome = caught(Catch) | dropped(Drop)
+
+pub data Score {
+  throws: Size = 0,
+  catches: Size = 0,
+  saves: Size = 0,  // Catches that a cup waiting at the catching point would have missed.
+  worst_off_plan: Microns = 0,
+  worst_off_center: Microns = 0,
+  total_off_center: Microns = 0,
+  drops: List<Drop> = [],
+}
+
+// What's remembered about a ball's latest throw, in case it's dropped. `unrushed` is the flight
+// that the same kick would have given it at the end of the planned stroke.
+type ThrowNote { thrown_on: Beat, unrushed: Flight, is_mixed_up: Bool = false }
+
+pub type Show {
+  pub readonly plan: Plan,
+  pub readonly world: World,
+  pub readonly controller: Controller,
+  pub readonly score: Score = Score {},
+  pub readonly now: Micros = 0,
+  end: Micros,
+  notes: List<ThrowNote?>,
+  orders: List<Order> = [],  // This is empty between events, and is kept to save allocating.
+}
+
+// The show ends with its last beat's throw, or when every ball is on the floor.
+pub fn Show.new(plan: Plan, conditions: Conditions, beats: BeatCount, seed: u64) -> Show {
+  Show {
+    plan,
+    world: World(plan, conditions, seed),
+    controller: Controller(plan, conditions),
+    end: plan.machine.throw_time(beats - 1),
+    notes: List.filled(plan.pattern.ball_count(), none),
+  }
+}
+
+pub fn Show.is_over(self) -> Bool { @now == @end or @is_floor_full() }
+
+fn Show.is_floor_full(self) -> Bool { @score.drops.size == @world.balls.total }
+
+pub fn Show.finish(edit self, observe: fn(Outcome)) { @run_until(@end, observe) }
+
+pub fn Show.run_until(edit self, time: Micros, observe: fn(Outcome)) {
+  require time >= @now
+
+  deadline = min(time, @end)
+  while not @is_floor_full() {
+    alarm = @controller.next_alarm()
+    if @world.step(min(alarm, deadline)) is some((moment, happening)) {
+      @now = moment
+      @react(happening, observe)
+    } else if alarm <= deadline {
+      @now = alarm
+      beat = @controller.beat
+      @controller.wake(@world.encoders(alarm), edit @orders)
+      @obey(beat)
+    } else {
+      @now = deadline
+      return
+    }
+  }
+}
+
+fn Show.react(edit self, happening: Happening, observe: fn(Outcome)) {
+  match happening {
+    :beam_broken(beam, stamp, thrown_on) => {
+      if @signal(:beam_broken(beam, stamp)) is some(credited) and credited != thrown_on {
+        for edit note in @notes {
+          if edit note is some(throw) and throw.thrown_on == credited { throw.is_mixed_up = true }
+        }
+      }
+    }
+    :caught(airborne, cup, off_center) => {
+      off_plan = (airborne.flight.landing_point() - @plan.machine.catch_point(cup)).abs()
+      caught = Catch { airborne, time: @now, cup, off_plan, off_center }
+      @score.add_catch(caught, @plan.machine.catch_radius())
+      observe(:caught(caught))
+      _ = @signal(:cup_loaded(cup))
+    }
+    :missed(airborne) => {
+      miss = @examine(airborne)
+      @record_drop(airborne, drops.diagnose_miss(miss, @plan.machine), :missed(miss), observe)
+    }
+    :collided(first, second) => {
+      cause =
+        drops.diagnose_collision(@note_on(first).unrushed, @note_on(second).unrushed, @plan.machine)
+      height = first.flight.position_at(@now).y
+      @record_drop(first, cause, :hit(second.ball, height), observe)
+      @record_drop(second, cause, :hit(first.ball, height), observe)
+    }
+  }
+
+  @obey(@controller.beat)
+}
+
+fn Show.signal(edit self, signal: Signal) -> Beat? {
+  @controller.hear(signal, @world.encoders(@now), edit @orders)
+}
+
+// Carries out the orders that the controller gave on this beat. Feeding a cup leads to more.
+fn Show.obey(edit self, beat: Beat) {
+  var at = 0
+  while at < @orders.size {
+    match @orders[at] {
+      :slide(cup, stroke) => @world.slide(cup, stroke, @now)
+      :feed(cup) => if @world.feed(cup) { _ = @signal(:cup_loaded(cup)) }
+      :kick(cup, up) => @kick(cup, up, beat)
+    }
+
+    at += 1
+  }
+
+  @orders.clear()
+}
+
+fn Show.kick(edit self, cup: Cup, up: Velocity, beat: Beat) {
+  release = @world.encoders(@now).of(cup)
+  Airborne { ball, flight, .. } = @world.kick(cup, up, beat, @now)
+  @score.throws += 1
+
+  planned = intended_flight(@plan.pattern, @plan.machine, beat).release()
+  unrushed = if strokes.is_close(release, planned) {
+    flight
+  } else {
+    Flight {
+      ..flight,
+      from: planned.position,
+      across: flight.across - release.velocity + planned.velocity,
+    }
+  }
+
+  @notes[ball] = ThrowNote { thrown_on: beat, unrushed }
+}
+
+fn Show.note_on(self, airborne: Airborne) -> ThrowNote {
+  @notes[airborne.ball] else panic("every throw is noted")
+}
+
+fn Show.examine(self, airborne: Airborne) -> Miss {
+  due = airborne.thrown_on + @plan.pattern.throw_on(airborne.thrown_on)
+  cup = cup_on(due)
+  note = @note_on(airborne)
+  Miss {
+    due,
+    landing_point: airborne.flight.landing_point(),
+    unrushed_landing: note.unrushed.landing_point(),
+    cup_position: @world.encoders(@now).of(cup).position,
+    is_cup_full: @world.balls.in_cup(cup) is not none,
+    cup_beat: @controller.next_beat(cup),
+    belief: @controller.track_due(due).map(track => Belief {
+      landing_point: track.estimate.flight.landing_point(),
+      sightings: track.sightings,
+    }),
+    is_mixed_up: note.is_mixed_up,
+  }
+}
+
+fn Show.record_drop(
+  edit self,
+  airborne: Airborne,
+  cause: Cause,
+  mishap: Mishap,
+  observe: fn(Outcome),
+) {
+  drop = Drop { airborne, time: @now, cause, mishap }
+  @score.drops.push(drop)
+  observe(:dropped(drop))
+}
+
+fn Score.add_catch(edit self, caught: Catch, catch_radius: Microns) {
+  @catches += 1
+  @saves += Int(caught.off_plan > catch_radius)
+  @worst_off_plan = max(@worst_off_plan, caught.off_plan)
+  @worst_off_center = max(@worst_off_center, caught.off_center)
+  @total_off_center += caught.off_center
+}
