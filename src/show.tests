@@ -1,4 +1,6 @@
+import random
 import ./balls { Tally }
+import ./conditions { BeamEnds, ThrowError }
 import ./machine { Machine }
 
 const perfect = Conditions { throw_error: 0, jitter: 0, miss: 0 }
@@ -73,4 +75,157 @@ test "a show stops when its last ball is dropped" {
   show.finish(_ => {})
   expect show.is_over() and show.now == show.score.drops[2].time
   expect show.world.balls.tally() == Tally { held: 0, flying: 0, dropped: 3 }
+}
+
+// Generated machines can seldom juggle, so these are drawn from the whole of each range until one
+// can. Half of the draws are near an end of the range.
+fn draw(edit rng: random.Rng, low: Int, high: Int) -> Int {
+  margin = rng.below(high - low + 1) >> rng.below(12)
+  match rng.below(4) {
+    0 => low + margin
+    1 => high - margin
+    else => rng.between(low, high)
+  }
+}
+
+const patterns = [
+  "1", "2", "3", "4", "5", "9", "z", "40", "51", "441", "531", "423", "501", "55500", "b97531",
+]
+
+fn draw_plan(edit rng: random.Rng) -> Plan {
+  loop {
+    width = draw(edit rng, 200, 4000)
+    cup = draw(edit rng, 2, min(1000, width - 4))
+    machine = Machine {
+      beat: draw(edit rng, 50, 2000),
+      dwell: draw(edit rng, 10, 90),
+      speed: draw(edit rng, 1, 20_000),
+      accel: draw(edit rng, 1, 500),
+      kick: draw(edit rng, 1, 50_000),
+      width,
+      carry: draw(edit rng, 0, (width - cup - 4) / 2),
+      cup,
+      ball: draw(edit rng, 1, cup - 1),
+    }
+
+    rhythm = pattern.parse(patterns[rng.below(patterns.size)])
+    least = plan.least_acceleration(rhythm, machine) else continue
+    accel = if rng.below(2) == 0 { least } else { machine.accel }
+    return Plan(rhythm, Machine { ..machine, accel }) catch _ { continue }
+  }
+}
+
+fn draw_show(seed: u64) -> Show {
+  var rng = random.new(seed)
+  beam = List.filled_by(rng.below(2) * rng.below(8), _ => BeamEnds {
+    left: draw(edit rng, 20, 10_000),
+    right: draw(edit rng, 20, 10_000),
+  })
+
+  conditions = Conditions {
+    throw_error: ThrowError.units(draw(edit rng, 0, 200) >> rng.below(5)),
+    beam,
+    jitter: draw(edit rng, 0, 5000),
+    miss: draw(edit rng, 0, 100) >> rng.below(5),
+    delay: draw(edit rng, 0, 1000) >> rng.below(8),
+  }
+
+  Show(draw_plan(edit rng), conditions, 60, seed)
+}
+
+test "on any machine, the balls add up, and the cups keep to their rails and limits" (seed: u64) {
+  var show = draw_show(seed), dropped = Set<Int>()
+  machine = show.plan.machine
+  var before = show.world.encoders(0)
+  while not show.is_over() {
+    show.run_until(show.now + machine.beat * 47, outcome => {
+      if outcome is :dropped(drop) {
+        expect not dropped.has(drop.airborne.ball)
+        dropped.add(drop.airborne.ball)
+      }
+    })
+
+    tally = show.world.balls.tally()
+    expect tally.held + tally.flying + tally.dropped == show.plan.pattern.ball_count()
+    expect tally.dropped == dropped.size
+    expect show.score.throws == show.score.catches + tally.flying + tally.dropped
+
+    after = show.world.encoders(show.now)
+    elapsed = after.now - before.now
+    for cup in Cup.all {
+      (was, is_now) = (before.of(cup), after.of(cup))
+      expect machine.cup * 500 <= cup.side * is_now.position <= machine.width * 750
+      expect (is_now.position - was.position).abs() <= machine.speed * elapsed / 1000 + 20
+      expect (is_now.velocity - was.velocity).abs() <= machine.accel * elapsed
+    }
+
+    before = after
+  }
+}
+
+test "a seed gives the same show, however often it's paused" (seed: u64) {
+  var straight = draw_show(seed), paused = draw_show(seed)
+  straight.finish(_ => {})
+  while not paused.is_over() {
+    paused.run_until(paused.now + 77_777, _ => {})
+  }
+
+  expect paused.score == straight.score
+}
+
+test "each cause of a drop comes up, and fits the facts" {
+  var seen = Set<Cause>()
+
+  // A ball seldom comes a whole beat early and still in reach, unless it's a high one at a quick
+  // tempo.
+  quick = Machine {
+    beat: 50,
+    speed: 20_000,
+    accel: 500,
+    kick: 9000,
+    width: 4000,
+    carry: 0,
+    ball: 1,
+  }
+
+  for seed in 0..3000 {
+    var show = if seed < 10 {
+      start("z", quick, Conditions { throw_error: 10 }, u64(seed))
+    } else {
+      draw_show(u64(seed))
+    }
+
+    machine = show.plan.machine
+    show.finish(_ => {})
+    for drop in show.score.drops {
+      seen.add(drop.cause)
+      :missed(miss) = drop.mishap else {
+        expect drop.cause is :collision | :rushed_throw
+        expect show.score.drops.any(
+          other => other.time == drop.time
+            and other.mishap is :hit(ball, _)
+            and ball == drop.airborne.ball
+        )
+        continue
+      }
+
+      radius = (machine.cup - machine.ball) * 500
+      outward = cup_on(miss.due).side * miss.landing_point
+      expect miss.is_cup_full or (miss.landing_point - miss.cup_position).abs() > radius
+      expect match drop.cause {
+        :collision => false
+        :rushed_throw | :out_of_reach =>
+          not machine.cup * 500 + 1000 - radius <= outward <= machine.width * 750 - 1000 + radius
+        :too_early => drop.time <= machine.throw_time(miss.due - 2)
+        :too_late => drop.time > machine.throw_time(miss.due)
+        :cup_full => miss.is_cup_full
+        :slow_motor =>
+          miss.belief is some(belief) and (belief.landing_point - miss.cup_position).abs() > 100
+        :unseen | :mixed_up | :misjudged =>
+          miss.belief is some(belief) and (belief.landing_point - miss.landing_point).abs() > radius
+      }
+    }
+  }
+
+  expect Cause.all.filter(cause => not seen.has(cause)) == []
 }
