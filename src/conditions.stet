@@ -36,7 +36,8 @@ pub BeamEnds is FromText {
 }
 
 pub data Conditions {
-  throw_error: ThrowError = 1,  // the most that a kick is off, both in aim and in strength
+  // the most that a kick is off, both in aim and in strength (0 to 20)
+  throw_error: ThrowError = 1,
   // a beam's height on each post, in mm (by default, four that suit the pattern)
   beam: List<BeamEnds> = [],
   blind: Bool = false,   // juggle with no beams

@@ -48,3 +48,54 @@ test "a machine that can't be built is a usage error" with scenarios {
     expect run_command("plan 3 {each("--beat 0", "--ball 80", "--carry 260")}").exit_code == 2
   })
 }
+
+test "a run lists each drop with its cause, and then the score" with scenarios {
+  expected = """
+    Pattern 3: 3 balls, 320 ms a beat, slides of 2000 mm/s and 20 m/s²
+    Kicks off by up to 1.0%, no beams
+
+       7.043 s  ball 2, the 3 on beat 20: DROPPED, unseen. It came down at -321 mm, but was expected at -300 mm after 0 sightings.
+      12.158 s  ball 3, the 3 on beat 36: DROPPED, unseen. It came down at -278 mm, but was expected at -300 mm after 0 sightings.
+      16.319 s  ball 1, the 3 on beat 49: DROPPED, unseen. It came down at 323 mm, but was expected at 300 mm after 0 sightings.
+
+    Lasted    51 beats, 16.319 s
+    Throws    36
+    Catches   33, and a cup that stood still would have missed 0 of them
+    Accuracy  6.6 mm off the cup's center on average, and 16.0 mm at worst
+    Reach     up to 16 mm from the planned catching point
+    Balls     0 held + 0 flying + 3 dropped = 3
+
+    """
+  with_tool(() => {
+    expect run_command("run 3 --blind") == CommandResult { stdout: expected }
+  })
+}
+
+test "the log has a line for each catch, and the seed chooses the errors" with scenarios {
+  with_tool(() => {
+    log = run_command("run 3 --log --beats 8").stdout
+    expect log.count("caught") == 5
+    expect log.contains(
+      "0.961 s  ball 1, the 3 on beat 1: caught right, 6 mm off plan and 0.6 mm off center"
+    )
+    expect run_command("run 3 --log --beats 8 --seed 1").stdout == log
+    expect run_command("run 3 --log --beats 8 --seed 2").stdout != log
+  })
+}
+
+test "balls that are still in the feeder count as held" with scenarios {
+  with_tool(() => {
+    expect run_command("run 5 --beats 1").stdout.ends_with("4 held + 1 flying + 0 dropped = 5\n")
+  })
+}
+
+test "the user's own beams replace the usual ones" with scenarios {
+  with_tool(() => {
+    // Level beams can't tell how far across a ball is going.
+    level = run_command("run 3 --beam 200:200 --beam 400:400 --beats 2000").stdout
+    expect level.contains("beams at 200:200 400:400 mm") and level.count("DROPPED, misjudged") == 3
+    expect run_command(
+      "run 3 {each("--beam 200", "--beam 200:200 --blind", "--throw-error 21")}"
+    ).exit_code == 2
+  })
+}

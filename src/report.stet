@@ -1,10 +1,14 @@
 // Words and tables for the person at the terminal.
 import unicode
-import ./motor { Limits, Stroke }
+import ./balls { Airborne }
+import ./conditions { Conditions }
+import ./drops { Cause, Drop, Miss }
+import ./motor { Stroke }
 import ./pattern { cup_on }
 import ./plan { Plan, least_acceleration }
+import ./show { Outcome, Show }
 import ./strokes
-import ./units { mm, ms }
+import ./units { Micros, fine_mm, mm, ms, seconds }
 
 pub fn heading(plan: Plan) -> Text {
   balls = plan.pattern.ball_count().with_noun("ball")
@@ -50,4 +54,76 @@ pub fn plan_text(plan: Plan) -> Text {
 
 fn stroke_text(stroke: Stroke) -> Text {
   "{mm(stroke.cruise)} until {ms(stroke.turn_after)} ms, then {mm(stroke.finish)}"
+}
+
+pub fn setting(plan: Plan, conditions: Conditions) -> Text {
+  ends = conditions.beam_ends(plan).map(each => "{each}")
+  beams = if ends.is_empty() { "no beams" } else { "beams at {ends.join(" ")} mm" }
+  "{heading(plan)}\nKicks off by up to {conditions.throw_error}%, {beams}\n"
+}
+
+pub fn outcome_line(outcome: Outcome, plan: Plan) -> Text {
+  match outcome {
+    :caught(caught) =>
+      "{throw_text(caught.airborne, caught.time, plan)}: caught {caught.cup.name}, "
+        + "{mm(caught.off_plan)} mm off plan and {fine_mm(caught.off_center)} mm off center"
+    :dropped(drop) =>
+      "{throw_text(drop.airborne, drop.time, plan)}: DROPPED, {drop.cause.label}. {evidence(drop)}"
+  }
+}
+
+fn throw_text(airborne: Airborne, time: Micros, plan: Plan) -> Text {
+  throw = plan.pattern.throw_on(airborne.thrown_on).to_radix(36)
+  "{seconds(time).pad_start(8)} s  ball {airborne.ball + 1}, the {throw} on beat {airborne.thrown_on + 1}"
+}
+
+fn evidence(drop: Drop) -> Text {
+  match drop.mishap {
+    :hit(other, height) => "It hit ball {other + 1} at a height of {mm(height)} mm."
+    :missed(miss) =>
+      "It came down at {mm(miss.landing_point)} mm, {circumstances(drop.cause, miss)}."
+  }
+}
+
+fn circumstances(cause: Cause, miss: Miss) -> Text {
+  cup = "the {cup_on(miss.due).name} cup"
+  match cause {
+    :collision => panic("a ball that collides doesn't come down")
+    :rushed_throw | :out_of_reach => "beyond {cup}'s rail"
+    :too_early => "before {cup} had finished its last beat"
+    :too_late => "after {cup} had given up on it"
+    :cup_full => "while {cup} held another ball"
+    :slow_motor => "and was expected at {expectation(miss)}, but {cup} had only got to {mm(miss.cup_position)} mm"
+    :unseen | :misjudged => "but was expected at {expectation(miss)}"
+    :mixed_up => "but was expected at {expectation(miss)}, at least one of them another ball's"
+  }
+}
+
+fn expectation(miss: Miss) -> Text {
+  belief = miss.belief else panic("the ball was being tracked")
+  "{mm(belief.landing_point)} mm after {belief.sightings.with_noun("sighting")}"
+}
+
+pub fn tally_text(show: Show) -> Text {
+  tally = show.world.balls.tally()
+  "{tally.held} held + {tally.flying} flying + {tally.dropped} dropped = {show.world.balls.total}"
+}
+
+pub fn summary(show: Show) -> Text {
+  score = show.score
+  var text = """
+    Lasted    {show.controller.beat.with_noun("beat")}, {seconds(show.now)} s
+    Throws    {score.throws}
+    Catches   {score.catches}, and a cup that stood still would have missed {score.saves} of them
+
+    """
+  if score.catches > 0 {
+    text.add("""
+      Accuracy  {fine_mm(score.total_off_center / score.catches)} mm off the cup's center on average, and {fine_mm(score.worst_off_center)} mm at worst
+      Reach     up to {mm(score.worst_off_plan)} mm from the planned catching point
+
+      """)
+  }
+
+  text + "Balls     {tally_text(show)}"
 }

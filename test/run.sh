@@ -21,6 +21,9 @@ expect_text() {
 expect_exit 0 "$PROGRAM" plan 3
 expect_text out '3 balls'
 
+expect_exit 0 "$PROGRAM" run 3
+expect_text out '0 held + 3 flying + 0 dropped = 3'
+
 expect_exit 1 "$PROGRAM" plan 43
 expect_text err 'both land in the left cup'
 
