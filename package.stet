@@ -4,4 +4,4 @@ stet 55 sha384:26ddffcae810c9e652173bd82c143449b901fbec22662ef3d37be99e9c436ea6b
 limits src/main.stet
   only src/main may use ports
   only src/world may use random
-  only src/show may use src/world.stet
+  only src/show, src/stage may use src/world.stet

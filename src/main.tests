@@ -1,5 +1,6 @@
 // These tests run the real main on a simulated computer.
-import server/scenarios { CommandResult, run_command }
+import extra/tui
+import server/scenarios { CommandResult, run_command, start_command }
 
 fn with_tool(scene: fn()) { scenarios.run(main, autostart: false, scene) }
 
@@ -97,5 +98,30 @@ test "the user's own beams replace the usual ones" with scenarios {
     expect run_command(
       "run 3 {each("--beam 200", "--beam 200:200 --blind", "--throw-error 21")}"
     ).exit_code == 2
+  })
+}
+
+test "watching a show doesn't change it" with scenarios {
+  with_tool(() => {
+    options = "3 --beats 12 --blind --throw-error 3"
+    (_, some(ending)) = run_command("run {options}").stdout.cut_text("\n\n") else panic("no report")
+    expect ending.contains("DROPPED")
+    expect run_command("watch {options}").stdout.ends_with(ending)
+  })
+}
+
+test "in a terminal, each frame replaces the last, and the show takes its real time"
+    with scenarios {
+  with_tool(() => {
+    start = Clock.monotonic()
+    juggler = start_command("watch 3 --beats 4 --slow 2", has_terminal: true)
+    expect juggler.wait_for_exit(1m) == 0
+    expect 2368ms <= Clock.monotonic() - start <= 2500ms
+
+    var pane = tui.Pane.new(80, 40, 0)
+    _ = pane.push(juggler.terminal_output().bytes)
+    screen = pane.frame(0).text()
+    expect screen.starts_with("Pattern 3") and screen.count("\\_") == 2
+    expect screen.contains("1.184 s, 0 held + 3 flying + 0 dropped = 3")
   })
 }

@@ -104,7 +104,18 @@ fn expectation(miss: Miss) -> Text {
   "{mm(belief.landing_point)} mm after {belief.sightings.with_noun("sighting")}"
 }
 
-pub fn tally_text(show: Show) -> Text {
+// The line below the picture.
+pub fn status(show: Show) -> Text {
+  latest = if show.score.drops.last() is some(drop) {
+    ", last drop: {drop.cause.label}"
+  } else {
+    ""
+  }
+
+  "{seconds(show.now)} s, {tally_text(show)}{latest}"
+}
+
+fn tally_text(show: Show) -> Text {
   tally = show.world.balls.tally()
   "{tally.held} held + {tally.flying} flying + {tally.dropped} dropped = {show.world.balls.total}"
 }
