@@ -5,11 +5,13 @@ import system
 import tasks
 import ./conditions { Conditions }
 import ./machine { Machine }
-import ./pattern
+import ./motor { max_acceleration }
+import ./pattern { Pattern }
 import ./plan { Plan, least_acceleration }
 import ./report
 import ./show { BeatCount, Show }
 import ./stage
+import ./trial { Series, ShowCount }
 import ./units { millisecond }
 
 // Simulates a juggling machine with two sliding cups and a few light beams. A pattern has a digit
@@ -18,6 +20,7 @@ type Command =
   | plan(pattern: Text, Machine)  // print the motor movements for a pattern
   | run(pattern: Text, Length, Detail, Machine, Conditions)  // juggle it, and explain each drop
   | watch(pattern: Text, Length, Pace, Machine, Conditions)  // juggle it in the terminal
+  | compare(pattern: Text, Length, Repeats, Machine, Conditions)  // try motors of several strengths
 
 data Length {
   beats: BeatCount = 200,  // how many beats to juggle for
@@ -32,18 +35,26 @@ data Pace {
   slow: Slowdown = 1,  // play N times slower than life
 }
 
+data Repeats {
+  shows: ShowCount = 100,  // how many shows each motor gives, with seeds that count up from --seed
+}
+
 type Slowdown = Int where 1 <= it <= 100
 
 Command is cli.Cli
 Length is cli.Cli
 Detail is cli.Cli
 Pace is cli.Cli
+Repeats is cli.Cli
 
 // Why the machine won't juggle, in words for the user.
 data Refusal { message: Text }
 
-fn make_plan(text: Str, machine: Machine) -> Plan {
-  rhythm = pattern.parse(text) catch e { fail Refusal { message: "{e}" } }
+fn read_pattern(text: Str) -> Pattern {
+  pattern.parse(text) catch e { fail Refusal { message: "{e}" } }
+}
+
+fn make_plan(rhythm: Pattern, machine: Machine) -> Plan {
   Plan(rhythm, machine) catch e {
     least = least_acceleration(rhythm, machine) else fail Refusal { message: "{e}" }
     fail Refusal { message: "{e}. It takes --accel {least}" }
@@ -102,13 +113,36 @@ fn watch(plan: Plan, conditions: Conditions, length: Length, pace: Pace) {
   Console.print(report.summary(show))
 }
 
+// The user's own motor is tried too, unless it can't follow the plan.
+fn compare(rhythm: Pattern, machine: Machine, series: Series) {
+  strongest = make_plan(rhythm, Machine { ..machine, accel: max_acceleration })
+  least = least_acceleration(rhythm, machine) else panic("the strongest motor works")
+  var motors = trial.ladder(least)
+  if machine.accel > least { motors.push_unique(machine.accel) }
+  motors.sort()
+
+  records =
+    motors.map(accel => (accel, trial.run(make_plan(rhythm, Machine { ..machine, accel }), series)))
+  Console.print(report.comparison(strongest, series, records))
+}
+
 fn perform(command: Command) {
   match command {
-    :plan(text, machine) => Console.print(report.plan_text(make_plan(text, machine)))
+    :plan(text, machine) => Console.print(report.plan_text(make_plan(read_pattern(text), machine)))
     :run(text, length, detail, machine, conditions) =>
-      run(make_plan(text, machine), conditions, length, detail)
+      run(make_plan(read_pattern(text), machine), conditions, length, detail)
     :watch(text, length, pace, machine, conditions) =>
-      watch(make_plan(text, machine), conditions, length, pace)
+      watch(make_plan(read_pattern(text), machine), conditions, length, pace)
+    :compare(text, length, repeats, machine, conditions) => {
+      series = Series {
+        conditions,
+        beats: length.beats,
+        first_seed: length.seed,
+        shows: repeats.shows,
+      }
+
+      compare(read_pattern(text), machine, series)
+    }
   }
 }
 

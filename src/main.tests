@@ -125,3 +125,22 @@ test "in a terminal, each frame replaces the last, and the show takes its real t
     expect screen.contains("1.184 s, 0 held + 3 flying + 0 dropped = 3")
   })
 }
+
+test "a comparison names the weakest motor that never dropped, and seeds to replay" with scenarios {
+  with_tool(() => {
+    output = run_command("compare 3 --throw-error 3 --shows 10 --accel 17").stdout
+    rows = output.lines()[5..11].map(line => line.words().list())
+    expect rows.map(row => row[0]) == ["10", "13", "15", "17", "20", "30"]
+    expect output.ends_with("never dropped a ball has 13 m/s².\n")
+    expect run_command("run 3 --throw-error 3 --accel 10 --seed {rows[0][4]}").stdout
+      .contains("DROPPED")
+  })
+}
+
+test "a comparison says so if no motor helps" with scenarios {
+  with_tool(() => {
+    expect run_command("compare 3 --blind --shows 3 --accel 1").stdout
+      .ends_with("All of these motors dropped balls.\n")
+    expect run_command("compare 441") == refusal("the throw on beat 3 needs --speed 4375")
+  })
+}

@@ -3,18 +3,21 @@ import unicode
 import ./balls { Airborne }
 import ./conditions { Conditions }
 import ./drops { Cause, Drop, Miss }
-import ./motor { Stroke }
+import ./motor { Acceleration, Stroke }
 import ./pattern { cup_on }
 import ./plan { Plan, least_acceleration }
 import ./show { Outcome, Show }
 import ./strokes
+import ./trial { Record, Series }
 import ./units { Micros, fine_mm, mm, ms, seconds }
 
-pub fn heading(plan: Plan) -> Text {
-  balls = plan.pattern.ball_count().with_noun("ball")
-  machine = plan.machine
-  "Pattern {plan.pattern}: {balls}, {machine.beat} ms a beat, "
-    + "slides of {machine.speed} mm/s and {machine.accel} m/s²"
+fn heading(plan: Plan) -> Text {
+  "{heading_for_any_motor(plan)} and {plan.machine.accel} m/s²"
+}
+
+fn heading_for_any_motor(plan: Plan) -> Text {
+  (balls, machine) = (plan.pattern.ball_count().with_noun("ball"), plan.machine)
+  "Pattern {plan.pattern}: {balls}, {machine.beat} ms a beat, slides of {machine.speed} mm/s"
 }
 
 pub fn plan_text(plan: Plan) -> Text {
@@ -57,9 +60,13 @@ fn stroke_text(stroke: Stroke) -> Text {
 }
 
 pub fn setting(plan: Plan, conditions: Conditions) -> Text {
+  "{heading(plan)}\n{conditions_text(plan, conditions)}\n"
+}
+
+fn conditions_text(plan: Plan, conditions: Conditions) -> Text {
   ends = conditions.beam_ends(plan).map(each => "{each}")
   beams = if ends.is_empty() { "no beams" } else { "beams at {ends.join(" ")} mm" }
-  "{heading(plan)}\nKicks off by up to {conditions.throw_error}%, {beams}\n"
+  "Kicks off by up to {conditions.throw_error}%, {beams}"
 }
 
 pub fn outcome_line(outcome: Outcome, plan: Plan) -> Text {
@@ -137,4 +144,40 @@ pub fn summary(show: Show) -> Text {
   }
 
   text + "Balls     {tally_text(show)}"
+}
+
+// The records are in order, from the weakest motor to the strongest.
+pub fn comparison(plan: Plan, series: Series, records: [(Acceleration, Record)]) -> Text {
+  var rows: List<List<Text>> = [
+    ["m/s²", "clean shows", "catches", "drops", "seed to replay", "causes"],
+  ]
+  for (accel, record) in records {
+    causes = Cause.all
+      .filter(cause => record.drops[Int(cause)] > 0)
+      .sorted_by(cause => -record.drops[Int(cause)])
+    rows.push([
+      "{accel}",
+      "{record.clean_shows}/{series.shows}",
+      "{record.catches}",
+      "{record.drops.sum()}",
+      if record.first_dropping_seed is some(seed) { "{seed}" } else { "-" },
+      causes.map(cause => "{record.drops[Int(cause)]} {cause.label}").join(", "),
+    ])
+  }
+
+  verdict = if records.first_where(((_, record)) => record.clean_shows == series.shows)
+      is some((accel, _)) {
+    "The weakest of these motors that never dropped a ball has {accel} m/s²."
+  } else {
+    "All of these motors dropped balls."
+  }
+
+  """
+    {heading_for_any_motor(plan)}
+    {conditions_text(plan, series.conditions)}
+    {series.shows.with_noun("show")} of {series.beats.with_noun("beat")} for each motor
+
+    {unicode.format_table(rows, [:right, :right, :right, :right, :right])}
+    {verdict}
+    """
 }
