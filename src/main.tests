@@ -27,6 +27,7 @@ test "the plan for a three-ball cascade" with scenarios {
 
     Positions are from the machine's middle, and to the right is positive.
     With perfect throws, 10 m/s² would be enough. Catching bad ones takes more.
+    The balls thrown on beats 1 and 2 pass closest, with 129 mm to spare.
 
     """
   with_tool(() => {
@@ -142,5 +143,12 @@ test "a comparison says so if no motor helps" with scenarios {
     expect run_command("compare 3 --blind --shows 3 --accel 1").stdout
       .ends_with("All of these motors dropped balls.\n")
     expect run_command("compare 441") == refusal("the throw on beat 3 needs --speed 4375")
+  })
+}
+
+test "a plan warns of balls that collide even when they're thrown perfectly" with scenarios {
+  with_tool(() => {
+    expect run_command("plan 423").stdout.contains("collide in the air")
+    expect run_command("run 423 --throw-error 0").stdout.count("DROPPED, collision") == 2
   })
 }

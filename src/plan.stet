@@ -5,7 +5,7 @@ import ./machine { Machine }
 import ./motor { Acceleration, Reading, Stroke, max_acceleration }
 import ./pattern { Beat, Pattern, cup_on }
 import ./strokes
-import ./units { Micros, Velocity, millimeter, mm }
+import ./units { Microns, Micros, Velocity, millimeter, mm }
 
 // One beat's work, from a catch at rest until the cup is back at rest for its next one.
 pub data Step { beat: Beat, flight: Flight, throw_stroke: Stroke, return_stroke: Stroke }
@@ -98,4 +98,27 @@ pub fn least_acceleration(pattern: Pattern, machine: Machine) -> Acceleration? {
   })
 
   Acceleration.of(too_weak + 1)
+}
+
+// Two planned throws, and the least distance between their balls' middles, to the millimeter below.
+pub data NearMiss { earlier: Beat, later: Beat, distance: Microns }
+
+// Finds the two balls that pass closest in the air. It's none if there's never more than one aloft,
+// or none come within the machine's width of each other.
+pub fn Plan.nearest_miss(self) -> NearMiss? {
+  var nearest: NearMiss? = none
+  for step in @steps {
+    for later in step.beat + 1..step.beat + @pattern.throw_on(step.beat) {
+      if @pattern.throw_on(later) == 0 { continue }
+      flight = intended_flight(@pattern, @machine, later)
+      to_beat = nearest?.distance else @machine.width * millimeter
+      if flight.first_contact(step.flight, to_beat) is none { continue }
+      clear = (to_beat / millimeter).partition_point(
+        below => flight.first_contact(step.flight, (below + 1) * millimeter) is none
+      )
+      nearest = NearMiss { earlier: step.beat, later, distance: clear * millimeter }
+    }
+  }
+
+  nearest
 }

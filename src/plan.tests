@@ -40,3 +40,29 @@ test "the least acceleration is the first that works" (sample: Sample, machine: 
     List.filled_by(500, i => obstacle(sample.text, Machine { ..machine, accel: i + 1 }) is none)
   expect least_acceleration(pattern.parse(sample.text), machine) == works.find(true).map(i => i + 1)
 }
+
+test "the nearest miss is the one that watching every millisecond finds" {
+  rhythm = pattern.parse(each("3", "4", "5", "423", "531", "55500"))
+  flights = List
+    .filled_by(20, beat => beat)
+    .filter(beat => rhythm.throw_on(beat) > 0)
+    .map(beat => intended_flight(rhythm, strong, beat))
+  var least = Int.max_value()
+  for time in 0..8_000_000 by 1000 {
+    aloft = flights
+      .filter(flight => flight.start <= time <= flight.landing_time())
+      .map(flight => flight.position_at(time))
+    for at, one in aloft {
+      for other in aloft[..at] {
+        least = min(least, ((one.x - other.x).pow(2) + (one.y - other.y).pow(2)).isqrt())
+      }
+    }
+  }
+
+  nearest = Plan(rhythm, strong).nearest_miss() else panic("the balls pass each other")
+  expect nearest.distance <= least <= nearest.distance + 2000
+}
+
+test "one ball has nothing to hit" {
+  expect Plan(pattern.parse("300"), strong).nearest_miss() is none
+}

@@ -9,7 +9,7 @@ import ./plan { Plan, least_acceleration }
 import ./show { Outcome, Show }
 import ./strokes
 import ./trial { Record, Series }
-import ./units { Micros, fine_mm, mm, ms, seconds }
+import ./units { Micros, fine_mm, millimeter, mm, ms, seconds }
 
 fn heading(plan: Plan) -> Text {
   "{heading_for_any_motor(plan)} and {plan.machine.accel} m/s²"
@@ -51,8 +51,19 @@ pub fn plan_text(plan: Plan) -> Text {
 
     {unicode.format_table(rows, [:right, :left, :left, :left, :right])}
     Positions are from the machine's middle, and to the right is positive.
-    With perfect throws, {least} m/s² would be enough. Catching bad ones takes more.
+    With perfect throws, {least} m/s² would be enough. Catching bad ones takes more.{clearance_line(plan)}
     """
+}
+
+fn clearance_line(plan: Plan) -> Text {
+  nearest = plan.nearest_miss() else return ""
+  balls = "The balls thrown on beats {nearest.earlier + 1} and {nearest.later + 1}"
+  gap = nearest.distance - plan.machine.ball * millimeter
+  if gap < 0 {
+    "\n{balls} collide in the air. Try another --carry or --dwell."
+  } else {
+    "\n{balls} pass closest, with {mm(gap)} mm to spare."
+  }
 }
 
 fn stroke_text(stroke: Stroke) -> Text {
