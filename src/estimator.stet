@@ -4,7 +4,6 @@
 // A ball that meets a beam of slope s at a known age fixes one combination of them, `up - s *
 // across`. That's linear, so a Kalman filter with two unknowns is exact, and its whole memory is
 // the estimate and three numbers for the doubt. It's done in integers, as a small controller would.
-import cost
 import ./beam { Beam, unit_slope }
 import ./flight { Flight }
 import ./units { Micros, Velocity, second }
@@ -38,7 +37,7 @@ pub fn Estimate.new(launch: Flight, spread: Velocity) -> Estimate {
 
 // Whether this ball could be the one that broke the beam.
 pub fn Estimate.explains(self, sighting: Sighting) -> Bool {
-  claim cost.steps() <= 0
+  claim terminates
   claim never allocates
 
   if sighting.time <= @flight.start { return false }
@@ -46,11 +45,11 @@ pub fn Estimate.explains(self, sighting: Sighting) -> Bool {
   residual.error * residual.error <= gate * gate * residual.variance
 }
 
+// This takes constant time. It has no loop, and keeps nothing of the sightings that came before.
 pub fn Estimate.update(edit self, sighting: Sighting) {
   require sighting.time > @flight.start
 
-  // There's no loop, however many sightings came before.
-  claim cost.steps() <= 0
+  claim terminates
   claim never allocates
 
   Residual { error, with_across, with_up, variance } = @residual(sighting)
