@@ -1,0 +1,27 @@
+#!/bin/sh
+# Runs the built program, $PROGRAM, on a long show, a long pattern and the most balls. The time
+# limits are ten times what's needed, so they only catch work that grows as a show goes on.
+set -e
+
+expect_text() {
+  grep -qF -- "$1" out || { echo "expected '$1', but got: $(tail -n 8 out | cut -c 1-200)"; exit 1; }
+}
+
+timeout 30 "$PROGRAM" run 3 --beats 2000000 > out
+expect_text 'Catches   1999997,'
+
+# This is about the longest argument that Linux allows.
+longest=$(head -c 130001 /dev/zero | tr '\0' z)
+tower='--beat 200 --speed 20000 --accel 500 --kick 40000 --width 4000 --carry 1500 --ball 1 --cup 200'
+
+timeout 30 "$PROGRAM" plan "$longest" $tower > out
+expect_text '260002  right  throw z'
+
+timeout 30 "$PROGRAM" run "$longest" $tower --throw-error 0 --beats 100000 > out
+expect_text '0 held + 35 flying + 0 dropped = 35'
+
+timeout 30 "$PROGRAM" watch "$longest" $tower --throw-error 0 --beats 50 > out
+expect_text '0 held + 35 flying + 0 dropped = 35'
+
+timeout 30 "$PROGRAM" compare 3 --shows 20000 --beats 10 > out
+expect_text '20000/20000'
