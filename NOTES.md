@@ -14,3 +14,22 @@
 5. No cup goes faster, or accelerates harder, than its motor allows, and none leaves its rail.
 6. Every drop is reported once, with its true cause.
 7. The same options and seed always give the same performance.
+
+## Other rules
+- The balls move in one upright plane, with no air resistance, spin or bounce.
+- The slides follow their strokes exactly, and their encoders and the switch in each cup are perfect. The errors are in the kicks and the beams.
+- A ball leaves with its cup's sideways speed. The kick adds the upward speed in an instant, so it has a top speed but no limit on acceleration.
+- A kick's errors in aim and in strength are each up to `--throw-error` of its speed. Small errors are likelier than large ones.
+- An empty cup catches a ball that comes down wholly over its mouth, even one that wasn't meant for it, and throws it on its next beat that isn't a 0.
+- Each cup's rail runs from the machine's middle to three quarters of `--width` from it. The beams' posts stand just beyond.
+- A cup that can't make its throw stroke without leaving its rail heads back to its catching point, and kicks on the beat anyway.
+- A feeder puts a ball in the cup on each opening beat that needs one. Balls still in the feeder count as held.
+- A dropped ball isn't replaced. A show ends with its last beat's throw, or when every ball is dropped.
+- Two flying balls that touch are both dropped. A flying ball passes through a ball that's in a cup.
+- A pattern whose perfect throws collide isn't rejected. `plan` warns of it.
+- A 2 is thrown like any other number, though a person would hold it.
+- A pattern with no balls is rejected, and so is one that lands a ball on a 0.
+- A beam reports the moment that a ball's middle crosses it. The controller ignores a report that no ball, or more than one, could explain.
+- With no `--beam`, there are four: a cross for the pattern's highest throw, and one for its lowest that rises 140 mm or more.
+- `compare` tries the weakest motor that can follow the plan, 1.25, 1.5, 2 and 3 times that, and `--accel` if it's strong enough.
+- In a pipe or a file, `watch` prints its frames one after another, without waiting.
