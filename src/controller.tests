@@ -1,3 +1,4 @@
+import ./conditions { ThrowError }
 import ./motor { Reading }
 
 // A controller on the bench, with made-up signals and encoders that stand still.
@@ -85,4 +86,48 @@ test "a ball that never comes is forgotten after its beat" {
   expect cascade.controller.track_due(3) is not none
   _ = cascade.wake()
   expect cascade.controller.track_due(3) is none
+}
+
+// Plays a cascade's first three beats with perfect strokes, which leaves three balls in the air.
+fn three_balls_aloft(conditions: Conditions) -> Controller {
+  plan = Plan(pattern.parse("3"), Machine {})
+  var controller = Controller(plan, conditions), orders = List<Order>()
+  for beat in 0..3 {
+    home = at_home(controller.next_alarm())
+    controller.wake(home, edit orders)
+    _ = controller.hear(:cup_loaded(cup_on(beat)), home, edit orders)
+
+    (left, right) = (plan.steps[0].flight.release(), plan.steps[1].flight.release())
+    controller.wake(Encoders { now: controller.next_alarm(), left, right }, edit orders)
+  }
+
+  controller
+}
+
+test "a report is used if just one ball could explain it, and otherwise changes nothing" {
+  // The worse the kicks can be, the more balls could have broken a beam.
+  (throw_error, counts) = each((ThrowError(1), Set.of([0, 1])), (ThrowError(20), Set.of([1, 2, 3])))
+  aloft = three_balls_aloft(Conditions { throw_error })
+  var suspect_counts = Set<Int>()
+  for index, beam in aloft.beams {
+    for time in 800_000..1_180_000 by 1000 {
+      sighting = Sighting { beam, time, timing_spread: spread(200) }
+      suspects = aloft.tracks.filter(track => track.estimate.explains(sighting))
+      suspect_counts.add(suspects.size)
+
+      var controller = copy aloft, orders = List<Order>()
+      credited = controller.hear(:beam_broken(index, time), at_home(1_180_000), edit orders)
+      if suspects is [only] {
+        expect credited == only.thrown_on
+        expect controller.tracks
+            .filter(track => not aloft.tracks.has(track))
+            .map(track => (track.thrown_on, track.sightings))
+          == [(only.thrown_on, 1)]
+      } else {
+        expect credited is none and orders.is_empty() and controller == aloft
+      }
+    }
+  }
+
+  expect suspect_counts == counts
 }
