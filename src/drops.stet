@@ -1,8 +1,9 @@
 // Works out why a ball was dropped, by setting the truth beside what the controller believed.
 import ./balls { Airborne, Ball }
 import ./flight { Flight }
-import ./machine { Machine }
+import ./machine { Machine, Rail }
 import ./pattern { Beat, cup_on }
+import ./strokes { stopping_error }
 import ./units { Microns, Micros, millimeter }
 
 pub table Cause | label: Str {
@@ -39,8 +40,14 @@ pub data Drop { airborne: Airborne, time: Micros, cause: Cause, mishap: Mishap }
 
 // When several things went wrong, this names the first that would have lost the ball by itself.
 pub fn diagnose_miss(miss: Miss, machine: Machine) -> Cause {
-  (cup, radius) = (cup_on(miss.due), machine.catch_radius())
-  reach = machine.usable_rail(cup).widened(radius)
+  // The motor is never blamed if its cup was where it had been sent.
+  claim if result is :slow_motor and is_off_the_mouth(miss, machine) {
+    was_on_its_way(miss, machine)
+  }
+
+  rail = machine.usable_rail(cup_on(miss.due))
+  radius = machine.catch_radius() - miss.rounding(rail)
+  reach = rail.widened(radius)
   if not reach.has(miss.landing_point) {
     return if reach.has(miss.unrushed_landing) { :rushed_throw } else { :out_of_reach }
   }
@@ -52,6 +59,25 @@ pub fn diagnose_miss(miss: Miss, machine: Machine) -> Cause {
   belief = miss.belief else panic("a ball is tracked until its beat passes or its cup is filled")
   if (belief.landing_point - miss.landing_point).abs() <= radius { return :slow_motor }
   if miss.is_mixed_up { :mixed_up } else if belief.sightings == 0 { :unseen } else { :misjudged }
+}
+
+spec fn is_off_the_mouth(miss: Miss, machine: Machine) -> Bool {
+  (miss.landing_point - miss.cup_position).abs() > machine.catch_radius()
+}
+
+// Whether the cup was more than 0.1 mm from the place on its rail that's nearest to the prediction.
+spec fn was_on_its_way(miss: Miss, machine: Machine) -> Bool {
+  belief = miss.belief else return false
+  rail = machine.usable_rail(cup_on(miss.due))
+  (miss.cup_position - min(max(belief.landing_point, rail.low), rail.high)).abs() > 100
+}
+
+// How far from its target a cup was, if it had got there. No motor would have done better, so a
+// ball that was lost by this little is put down to the throw or the prediction.
+fn Miss.rounding(self, rail: Rail) -> Microns {
+  belief = @belief else return 0
+  gap = (@cup_position - rail.nearest(belief.landing_point)).abs()
+  if gap <= stopping_error { gap } else { 0 }
 }
 
 // Takes the flights that two balls that collided would have had after finished throw strokes. If

@@ -28,6 +28,22 @@ test "a ball beyond the rail is blamed on the stroke if that was off, and otherw
   expect cause(wide) == :rushed_throw
 }
 
+test "a cup that got to its target isn't slow, even if rounding lost the ball" {
+  // The ball is just within the cup's radius of the target, and the cup is 2 micrometers short.
+  arrived = Miss { ..near_miss, landing_point: 321_999, cup_position: 301_998 }
+  expect cause(arrived) == :misjudged
+  expect cause(Miss { ..arrived, cup_position: 301_899 }) == :slow_motor
+
+  // The same at the end of the rail, with a perfect prediction.
+  expect cause(Miss {
+    ..near_miss,
+    landing_point: 393_999,
+    unrushed_landing: 393_999,
+    cup_position: 373_998,
+    belief: Belief { landing_point: 393_999, sightings: 4 },
+  }) == :out_of_reach
+}
+
 test "a cup that was busy" {
   expect cause(Miss { ..near_miss, cup_beat: 3 }) == :too_early
   expect cause(Miss { ..near_miss, cup_beat: 7, belief: none }) == :too_late

@@ -43,6 +43,12 @@ test "the beams save a cascade that's lost without them" {
   expect blind.drops.map(drop => drop.cause) == [:unseen, :unseen, :unseen]
 }
 
+test "a blind cup that waits at its catching point isn't called slow" {
+  // This show loses a ball by a micrometer.
+  score = perform("3", Machine {}, Conditions { blind: true }, 1958)
+  expect score.drops.map(drop => drop.cause) == [:unseen, :unseen, :unseen]
+}
+
 test "a blind cup drops a ball just when it lands outside the mouth" (seed: u64) {
   var show = start("3", Machine {}, Conditions { blind: true }, seed)
   show.finish(outcome => match outcome {

@@ -4,6 +4,9 @@ import ./machine { Rail }
 import ./motor { Limits, Reading, Stroke }
 import ./units { Microns, Velocity, millimeter, second }
 
+// A stroke is timed to the microsecond, so it can end this many micrometers from its target.
+pub const stopping_error = 100
+
 // The quickest stroke that brings a cup to rest at `target`.
 pub fn return_stroke(from: Reading, target: Microns, limits: Limits) -> Stroke {
   acceleration = limits.acceleration
