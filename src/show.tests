@@ -1,7 +1,7 @@
-import random
 import ./balls { Tally }
-import ./conditions { BeamEnds, ThrowError }
+import ./drawn { Setup }
 import ./machine { Machine }
+import ./plain_show { PlainShow }
 
 const perfect = Conditions { throw_error: 0, jitter: 0, miss: 0 }
 const strong = Machine { dwell: 40, speed: 4000, accel: 80, kick: 14_000 }
@@ -83,61 +83,9 @@ test "a show stops when its last ball is dropped" {
   expect show.world.balls.tally() == Tally { held: 0, flying: 0, dropped: 3 }
 }
 
-// Generated machines can seldom juggle, so these are drawn from the whole of each range until one
-// can. Half of the draws are near an end of the range.
-fn draw(edit rng: random.Rng, low: Int, high: Int) -> Int {
-  margin = rng.below(high - low + 1) >> rng.below(12)
-  match rng.below(4) {
-    0 => low + margin
-    1 => high - margin
-    else => rng.between(low, high)
-  }
-}
+fn Setup.show(self) -> Show { Show(@plan, @conditions, @beats, @seed) }
 
-const patterns = [
-  "1", "2", "3", "4", "5", "9", "z", "40", "51", "441", "531", "423", "501", "55500", "b97531",
-]
-
-fn draw_plan(edit rng: random.Rng) -> Plan {
-  loop {
-    width = draw(edit rng, 200, 4000)
-    cup = draw(edit rng, 2, min(1000, width - 4))
-    machine = Machine {
-      beat: draw(edit rng, 50, 2000),
-      dwell: draw(edit rng, 10, 90),
-      speed: draw(edit rng, 1, 20_000),
-      accel: draw(edit rng, 1, 500),
-      kick: draw(edit rng, 1, 50_000),
-      width,
-      carry: draw(edit rng, 0, (width - cup - 4) / 2),
-      cup,
-      ball: draw(edit rng, 1, cup - 1),
-    }
-
-    rhythm = pattern.parse(patterns[rng.below(patterns.size)])
-    least = plan.least_acceleration(rhythm, machine) else continue
-    accel = if rng.below(2) == 0 { least } else { max(least, machine.accel) }
-    return Plan(rhythm, Machine { ..machine, accel })
-  }
-}
-
-fn draw_show(seed: u64) -> Show {
-  var rng = random.new(seed)
-  beam = List.filled_by(rng.below(2) * rng.below(8), _ => BeamEnds {
-    left: draw(edit rng, 20, 10_000),
-    right: draw(edit rng, 20, 10_000),
-  })
-
-  conditions = Conditions {
-    throw_error: ThrowError.units(draw(edit rng, 0, 200) >> rng.below(5)),
-    beam,
-    jitter: draw(edit rng, 0, 5000),
-    miss: draw(edit rng, 0, 100) >> rng.below(5),
-    delay: draw(edit rng, 0, 1000) >> rng.below(8),
-  }
-
-  Show(draw_plan(edit rng), conditions, 60, seed)
-}
+fn draw_show(seed: u64) -> Show { drawn.setup(seed).show() }
 
 test "on any machine, the balls add up, and the cups keep to their rails and limits" (seed: u64) {
   var show = draw_show(seed), dropped = Set<Int>()
@@ -167,6 +115,43 @@ test "on any machine, the balls add up, and the cups keep to their rails and lim
 
     before = after
   }
+}
+
+// Expects the show's controller to be, at every pause, just like one that was told nothing but the
+// sensors' signals. Returns how many signals that one had after the first drop.
+fn expect_only_signals(setup: Setup) -> Int {
+  var show = setup.show(), plain = PlainShow(setup), after_a_drop = 0
+  while not show.is_over() {
+    (signals, has_dropped) = (plain.signals, not show.score.drops.is_empty())
+    show.run_until(show.now + setup.plan.machine.beat * 310, _ => {})
+    plain.run_until(show.now)
+    expect show.controller == plain.controller
+    expect show.world.encoders(show.now) == plain.world.encoders(show.now)
+    if has_dropped { after_a_drop += plain.signals - signals }
+  }
+
+  after_a_drop
+}
+
+test "on any machine, the controller learns nothing but its sensors' signals" (seed: u64) {
+  _ = expect_only_signals(drawn.setup(seed))
+}
+
+test "the controller learns nothing more after a drop" {
+  text = each("3", "5", "423", "531", "55500")
+  conditions = each(
+    Conditions { throw_error: 6 },
+    Conditions { throw_error: 3, jitter: 5000, miss: 30, delay: 100 },
+  )
+  plan = Plan(pattern.parse(text), strong)
+  after_drops = List.filled_by(5, seed => expect_only_signals(Setup {
+    plan,
+    conditions,
+    beats: 60,
+    seed: u64(seed),
+  }))
+
+  expect after_drops.sum() >= 50
 }
 
 test "a seed gives the same show, however often it's paused" (seed: u64) {

@@ -74,3 +74,19 @@ test "beams that always miss report nothing" {
   var world = after_a_kick(Conditions { ..perfect, miss: 100 })
   expect world.play_out().size == 1
 }
+
+test "a report comes after its delay, and gives the time only to within the jitter" (seed: u64) {
+  var exact = after_a_kick(perfect)
+  var noisy = after_a_kick(Conditions { ..perfect, jitter: 5000, delay: 7 }, seed)
+  crossings = exact.play_out()
+  reports = noisy.play_out().filter(((_, happening)) => happening is :beam_broken(_, _, _))
+  var errors = List<Micros>()
+  for at in 0..6 {
+    (_, :beam_broken(beam, crossing, _)) = crossings[at] else panic("each beam is broken twice")
+    (time, :beam_broken(reported, stamp, _)) = reports[at] else panic("these are reports")
+    expect reported == beam and time == crossing + 7000 + 5000
+    errors.push((stamp - crossing).abs())
+  }
+
+  expect errors.all(error => error <= 5000) and errors.any(error => error > 0)
+}
