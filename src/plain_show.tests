@@ -1,7 +1,10 @@
 // A plain second version of a show, for show.tests to compare the real one with. It's kept apart
 // from src/show.stet so that one slip can't change both.
+import ./conditions { spread }
 import ./controller { Controller }
+import ./diary { Diary, Report }
 import ./drawn { Setup }
+import ./estimator { Sighting }
 import ./pattern { Beat }
 import ./units { Micros }
 import ./wiring { Order, Signal }
@@ -11,12 +14,16 @@ pub type PlainShow {
   pub readonly world: World,
   pub readonly controller: Controller,
   pub readonly signals: Size = 0,  // How many the controller has had.
+  pub readonly diary: Diary,
+  timing_spread: Micros,
 }
 
 pub fn PlainShow.new(setup: Setup) -> PlainShow {
   PlainShow {
     world: World(setup.plan, setup.conditions, setup.seed),
     controller: Controller(setup.plan, setup.conditions),
+    diary: Diary(setup),
+    timing_spread: spread(setup.conditions.jitter),
   }
 }
 
@@ -36,28 +43,40 @@ pub fn PlainShow.run_until(edit self, time: Micros) {
   }
 }
 
-// This is all that the sensors can tell.
+// The two signals are all that the controller is told. The rest goes in the diary.
 fn PlainShow.sense(edit self, happening: Happening, now: Micros) {
   match happening {
-    :beam_broken(beam, stamp, _) => @signal(:beam_broken(beam, stamp), now)
-    :caught(_, cup, _) => @signal(:cup_loaded(cup), now)
-    :missed(_) | :collided(_, _) => {}
+    :beam_broken(beam, time, source) => {
+      credited = @signal(:beam_broken(beam, time), now) else return
+      sighting = Sighting { beam: @world.beams[beam], time, timing_spread: @timing_spread }
+      @diary.add_report(credited, Report { sighting, source })
+    }
+    :caught(_, cup, _) => {
+      @diary.add_catch(cup, now)
+      _ = @signal(:cup_loaded(cup), now)
+    }
+    :missed(airborne) => @diary.add_miss(airborne, now, @world)
+    :collided(earlier, later) => @diary.add_collision(earlier, later, now)
   }
 }
 
-fn PlainShow.signal(edit self, signal: Signal, now: Micros) {
+fn PlainShow.signal(edit self, signal: Signal, now: Micros) -> Beat? {
   var orders = List<Order>()
-  _ = @controller.hear(signal, @world.encoders(now), edit orders)
+  credited = @controller.hear(signal, @world.encoders(now), edit orders)
   @signals += 1
   @obey(orders, @controller.beat, now)
+  credited
 }
 
 fn PlainShow.obey(edit self, orders: [Order], beat: Beat, now: Micros) {
   for order in orders {
     match order {
       :slide(cup, stroke) => @world.slide(cup, stroke, now)
-      :feed(cup) => if @world.feed(cup) { @signal(:cup_loaded(cup), now) }
-      :kick(cup, up) => _ = @world.kick(cup, up, beat, now)
+      :feed(cup) => if @world.feed(cup) { _ = @signal(:cup_loaded(cup), now) }
+      :kick(cup, up) => {
+        release = @world.encoders(now).of(cup)
+        @diary.add_throw(@world.kick(cup, up, beat, now), release, up)
+      }
     }
   }
 }

@@ -164,8 +164,21 @@ test "a seed gives the same show, however often it's paused" (seed: u64) {
   expect paused.score == straight.score
 }
 
+// Returns the show's drops, having checked them and their evidence against the plain show's diary.
+fn checked_drops(setup: Setup) -> List<Drop> {
+  var show = setup.show(), plain = PlainShow(setup), reported = List<Drop>()
+  show.finish(outcome => if outcome is :dropped(drop) { reported.push(drop) })
+  plain.run_until(show.now)
+  expect reported == plain.diary.drops and show.score.drops == reported
+  reported
+}
+
+test "on any machine, each drop has the cause that a diary of the show gives" (seed: u64) {
+  _ = checked_drops(drawn.setup(seed))
+}
+
 test "each cause of a drop comes up, and fits the facts" {
-  var seen = Set<Cause>()
+  var seen = Set<Cause>(), seen_in_midair = Set<Cause>()
 
   // A ball seldom comes a whole beat early and still in reach, unless it's a high one at a quick
   // tempo.
@@ -180,19 +193,19 @@ test "each cause of a drop comes up, and fits the facts" {
   }
 
   for seed in 0..3000 {
-    var show = if seed < 10 {
-      start("z", quick, Conditions { throw_error: 10 }, u64(seed))
+    setup = if seed < 10 {
+      plan = Plan(pattern.parse("z"), quick)
+      Setup { plan, conditions: Conditions { throw_error: 10 }, beats: 200, seed: u64(seed) }
     } else {
-      draw_show(u64(seed))
+      drawn.setup(u64(seed))
     }
 
-    machine = show.plan.machine
-    show.finish(_ => {})
-    for drop in show.score.drops {
+    (machine, all_drops) = (setup.plan.machine, checked_drops(setup))
+    for drop in all_drops {
       seen.add(drop.cause)
       :missed(miss) = drop.mishap else {
-        expect drop.cause is :collision | :rushed_throw
-        expect show.score.drops.any(
+        seen_in_midair.add(drop.cause)
+        expect all_drops.any(
           other => other.time == drop.time
             and other.mishap is :hit(ball, _)
             and ball == drop.airborne.ball
@@ -219,4 +232,33 @@ test "each cause of a drop comes up, and fits the facts" {
   }
 
   expect Cause.all.filter(cause => not seen.has(cause)) == []
+  expect seen_in_midair == Set.of([Cause.collision, :rushed_throw])
+}
+
+fn causes(text: Str, machine: Machine, conditions: Conditions) -> Set<Cause> {
+  var found = Set<Cause>()
+  for seed in 0..100 {
+    found.extend(perform(text, machine, conditions, u64(seed)).drops.map(drop => drop.cause))
+  }
+
+  found
+}
+
+test "a part that's missing or perfect isn't blamed" {
+  // One ball has no other to hit, to be mistaken for, or to fill its cup.
+  expect not causes("300", Machine {}, Conditions { throw_error: 10, jitter: 5000, miss: 50 })
+    .has_any(Set.of([Cause.collision, :mixed_up, :cup_full]))
+
+  // Beams that never report can't mislead, and a cup that's never sent anywhere isn't slow or
+  // rushed.
+  expect causes("3", Machine {}, Conditions { miss: 100 }) == Set.of([Cause.unseen])
+
+  // Perfect kicks leave only the pattern to blame.
+  expect causes("423", Machine {}, perfect) == Set.of([Cause.collision])
+}
+
+test "drops that a stronger motor prevents are blamed on the motor" {
+  conditions = Conditions { throw_error: 3 }
+  expect causes("3", Machine { accel: 20 }, conditions).is_empty()
+  expect causes("3", Machine { accel: 10 }, conditions) == Set.of([Cause.rushed_throw, :slow_motor])
 }
