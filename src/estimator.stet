@@ -46,6 +46,7 @@ pub fn Estimate.explains(self, sighting: Sighting) -> Bool {
 }
 
 // This takes constant time. It has no loop, and keeps nothing of the sightings that came before.
+// test/constant_time.sh checks its machine code for loops.
 pub fn Estimate.update(edit self, sighting: Sighting) {
   require sighting.time > @flight.start
 

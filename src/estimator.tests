@@ -97,3 +97,18 @@ test "the doubt stays in range after any number of sightings" {
       <= i128(estimate.across_variance) * estimate.up_variance
   }
 }
+
+// A test may only take so many steps, and work that grew with the ball's age would use them up.
+// test/constant_time.sh looks for smaller loops.
+test "a ball that has been aloft for ten minutes takes no longer to update" {
+  lob = flight.between(0, 0, 601 * second)
+  time = 600 * second
+  height = lob.position_at(time).y + 10_000
+  sighting = Sighting { beam: Beam(height, height, 415_000), time, timing_spread: 1 }
+  for _ in 0..20_000 {
+    var estimate = Estimate(lob, spread)
+    expect estimate.explains(sighting)
+    estimate.update(sighting)
+    expect estimate.flight.up > lob.up
+  }
+}
