@@ -1,5 +1,6 @@
 // A juggling rhythm in siteswap notation. Each character is one beat, and says how many beats
 // later that beat's ball comes down. The two cups take turns, and the pattern repeats forever.
+part proofs/pattern
 
 pub const max_throw = 35  // This is written as z.
 
@@ -99,7 +100,15 @@ fn explain_clash(throws: [Throw], one: Beat, other: Beat) -> Rejection {
   :two_in_one_cup(first, second, landing)
 }
 
-pub fn Pattern.throw_on(self, beat: Beat) -> Throw { @throws[beat % @throws.size] }
+pub fn Pattern.throw_on(self, beat: Beat) -> Throw {
+  claim result == height(self, beat)
+
+  @throws[beat % @throws.size]
+}
+
+pub spec fn height(pattern: Pattern, beat: Int) -> Int {
+  pattern.throws[beat.floor_mod(pattern.throws.size)]
+}
 
 // However long the juggling goes on, no two balls come down on the same beat.
 pub proof fn no_two_balls_land_together(pattern: Pattern, first: Beat, second: Beat) {
@@ -108,10 +117,40 @@ pub proof fn no_two_balls_land_together(pattern: Pattern, first: Beat, second: B
   claim first + pattern.throw_on(first) != second + pattern.throw_on(second)
 }
 
-pub fn Pattern.ball_count(self) -> Size { @throws.sum() / @throws.size }
+// How many of the balls that are thrown before `until` come down on `beat` or later, if none drops.
+pub spec fn aloft(pattern: Pattern, until: Int, beat: Int) -> Int {
+  if until <= 0 { return 0 }
+  last = until - 1
+  aloft(pattern, last, beat) + Int(last + height(pattern, last) >= beat)
+}
+
+pub fn Pattern.ball_count(self) -> Size {
+  // Once the pattern is under way, it has just this many balls in the air as each beat begins.
+  claim every beat: Beat {
+    if beat >= max_throw { result == aloft(self, beat, beat) }
+  }
+
+  prove every beat: Beat {
+    if beat >= max_throw { aloft(self, beat, beat) == aloft(self, max_throw, max_throw) }
+  } by {
+    aloft_is_steady(self, beat)
+  }
+
+  proof average_is_aloft(self)
+  @throws.sum() / @throws.size
+}
 
 // Whether this beat throws a ball that no earlier beat has thrown to it, as the first few do.
 pub fn Pattern.needs_new_ball(self, beat: Beat) -> Bool {
+  // A ball is fed in just when the pattern gains one.
+  claim aloft(self, beat + 1, beat + 1) == aloft(self, beat, beat) + Int(result)
+
+  proof gains_a_ball(self, beat)
+  proof if beat >= max_throw {
+    aloft_is_steady(self, beat)
+    aloft_is_steady(self, beat + 1)
+  }
+
   beat < max_throw
     and @throw_on(beat) > 0
     and not beat.any_below(earlier => earlier + @throw_on(earlier) == beat)
