@@ -16,7 +16,7 @@ pub type Balls {
   left: Ball? = none,
   right: Ball? = none,
   pub readonly flying: List<Airborne> = [],
-  dropped: List<Ball> = [],
+  pub readonly dropped: List<Ball> = [],
 }
   claim @fed <= @total
   claim @fed == occupants(@left) + occupants(@right) + @flying.size + @dropped.size
@@ -28,17 +28,19 @@ pub type Balls {
         + @dropped.count(each => each == ball)
       == Int(ball < @fed)
   }
+  claim every method { @total == old @total }
 
 fn occupants(cup: Ball?) -> Int { Int(cup is not none) }
 
 pub fn Balls.new(total: Size) -> Balls {
-  claim result.total == total
+  claim result.total == total and result.flying.is_empty() and result.dropped.is_empty()
 
   Balls { total }
 }
 
 pub fn Balls.tally(self) -> Tally {
   claim result.held + result.flying + result.dropped == @total
+  claim result.flying == @flying.size and result.dropped == @dropped.size
 
   held = @total - @fed + occupants(@left) + occupants(@right)
   Tally { held, flying: @flying.size, dropped: @dropped.size }
@@ -50,7 +52,9 @@ pub fn Balls.in_cup(self, cup: Cup) -> Ball? {
 
 // Returns false if the cup is full or the feeder is empty.
 pub fn Balls.feed(edit self, cup: Cup) -> Bool {
-  claim @total == old @total
+  claim result == ((old self).in_cup(cup) is none and old @fed < @total)
+  claim if result { @in_cup(cup) == old @fed }
+  claim @flying == old @flying and @dropped == old @dropped
 
   edit place = if cup is :left { @left } else { @right }
   if place is not none or @fed == @total { return false }
@@ -60,7 +64,8 @@ pub fn Balls.feed(edit self, cup: Cup) -> Bool {
 }
 
 pub fn Balls.throw(edit self, cup: Cup, thrown_on: Beat, flight: Flight) -> Airborne {
-  claim @total == old @total
+  claim (old self).in_cup(cup) == result.ball
+  claim @flying == old @flying + [result] and @dropped == old @dropped
 
   edit place = if cup is :left { @left } else { @right }
   ball = place.take() else panic("only a cup that has reported a ball is told to throw")
@@ -72,14 +77,16 @@ pub fn Balls.throw(edit self, cup: Cup, thrown_on: Beat, flight: Flight) -> Airb
 pub fn Balls.catch_in(edit self, cup: Cup, thrown_on: Beat) {
   require @in_cup(cup) is none
 
-  claim @total == old @total
+  claim @in_cup(cup) == (old self).thrown_on(thrown_on).ball
+  claim @flying.size == old @flying.size - 1 and @dropped == old @dropped
 
   ball = @flying.remove(@position_of(thrown_on)).ball
   if cup is :left { @left = ball } else { @right = ball }
 }
 
 pub fn Balls.drop(edit self, thrown_on: Beat) {
-  claim @total == old @total
+  claim @dropped == old @dropped + [(old self).thrown_on(thrown_on).ball]
+  claim @flying.size == old @flying.size - 1
 
   @dropped.push(@flying.remove(@position_of(thrown_on)).ball)
 }

@@ -1,6 +1,6 @@
 // Runs the world and the controller together, and keeps the score. This is the only module that
 // sees both, and all that it passes to the controller is signals and encoder readings.
-import ./balls { Airborne }
+import ./balls { Airborne, Ball }
 import ./conditions { Conditions }
 import ./controller { Controller }
 import ./drops { Belief, Cause, Drop, Miss, Mishap }
@@ -10,7 +10,7 @@ import ./plan { Plan, intended_flight }
 import ./strokes
 import ./units { Microns, Micros, Velocity }
 import ./wiring { Order, Signal }
-import ./world { Happening, World }
+import ./world { Happening, World, balls_lost }
 
 pub type BeatCount = Int where 1 <= it <= 1_000_000_000
 
@@ -49,9 +49,21 @@ pub type Show {
   notes: List<ThrowNote?>,
   orders: List<Order> = [],  // This is empty between events, and is kept to save allocating.
 }
+  // Balls proves that those held, flying and dropped add up to this total.
+  claim @world.balls.total == @plan.pattern.ball_count()
+  claim every pub method {
+    if lists_each_drop(old self) { lists_each_drop(self) }
+  }
+
+// Whether the score lists just the balls on the floor, in the order that they fell.
+spec fn lists_each_drop(show: Show) -> Bool { listed_balls(show) == show.world.balls.dropped }
+
+spec fn listed_balls(show: Show) -> [Ball] { show.score.drops.map(drop => drop.airborne.ball) }
 
 // The show ends with its last beat's throw, or when every ball is on the floor.
 pub fn Show.new(plan: Plan, conditions: Conditions, beats: BeatCount, seed: u64) -> Show {
+  claim result.plan == plan and lists_each_drop(result)
+
   Show {
     plan,
     world: World(plan, conditions, seed),
@@ -72,6 +84,8 @@ pub fn Show.run_until(edit self, time: Micros, observe: fn(Outcome)) {
 
   deadline = min(time, @end)
   while not @is_floor_full() {
+    invariant if lists_each_drop(old self) { lists_each_drop(self) }
+
     alarm = @controller.next_alarm()
     if @world.step(min(alarm, deadline)) is some((moment, happening)) {
       @now = moment
@@ -89,6 +103,9 @@ pub fn Show.run_until(edit self, time: Micros, observe: fn(Outcome)) {
 }
 
 fn Show.react(edit self, happening: Happening, observe: fn(Outcome)) {
+  claim listed_balls(self) == listed_balls(old self) + balls_lost(happening)
+  claim @world.balls.dropped == old @world.balls.dropped
+
   match happening {
     :beam_broken(beam, stamp, thrown_on) => {
       if @signal(:beam_broken(beam, stamp)) is some(credited) and credited != thrown_on {
@@ -126,6 +143,8 @@ fn Show.signal(edit self, signal: Signal) -> Beat? {
 
 // Carries out the orders that the controller gave on this beat. Feeding a cup leads to more.
 fn Show.obey(edit self, beat: Beat) {
+  claim @score.drops == old @score.drops and @world.balls.dropped == old @world.balls.dropped
+
   var at = 0
   while at < @orders.size {
     match @orders[at] {

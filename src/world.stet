@@ -1,7 +1,7 @@
 // The real cups, balls and beams, with their seeded errors. As each ball is thrown, all that will
 // happen to it is worked out and put on an agenda, and time jumps from one event to the next.
 import random
-import ./balls { Airborne, Balls }
+import ./balls { Airborne, Ball, Balls }
 import ./beam { Beam }
 import ./conditions { Conditions }
 import ./flight { Flight }
@@ -19,6 +19,14 @@ pub type Happening =
   | missed(Airborne)
   | collided(earlier: Airborne, later: Airborne)
 
+pub spec fn balls_lost(happening: Happening) -> [Ball] {
+  match happening {
+    :beam_broken(_, _, _) | :caught(_, _, _) => []
+    :missed(airborne) => [airborne.ball]
+    :collided(earlier, later) => [earlier.ball, later.ball]
+  }
+}
+
 type Event { time: Micros, thrown_on: Beat, kind: EventKind }
 type EventKind = report(beam: Size, stamp: Micros) | landing | collision(other: Beat)
 
@@ -35,6 +43,7 @@ pub type World {
   kick_errors: random.Rng,
   beam_errors: random.Rng,
 }
+  claim every method { @balls.total == old @balls.total }
 
 pub fn World.new(plan: Plan, conditions: Conditions, seed: u64) -> World {
   (machine, limits) = (plan.machine, plan.machine.limits())
@@ -99,6 +108,10 @@ fn draw_error(edit rng: random.Rng, worst: Int) -> Int {
 
 // Carries out the next event, if there's one by the deadline, and returns it with its time.
 pub fn World.step(edit self, deadline: Micros) -> (Micros, Happening)? {
+  // No ball falls unless the result says so.
+  claim @balls.dropped
+    == old @balls.dropped + if result is some((_, happening)) { balls_lost(happening) } else { [] }
+
   if (try @agenda.peek()).time > deadline { return none }
   event = try @agenda.pop(is_sooner)
   happening: Happening = match event.kind {
