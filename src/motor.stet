@@ -1,5 +1,7 @@
 // The motor that slides a cup along its rail. It's given a whole stroke at a time, and its position
 // is worked out from that when it's needed, so the simulation has no time step.
+part proofs/motor
+
 import ./units { Microns, Micros, Velocity, second }
 
 pub const max_acceleration = 500
@@ -47,6 +49,7 @@ pub fn Slide.reading_at(self, now: Micros) -> Reading {
 
   claim result.velocity.abs() <= @limits.speed
   claim result.velocity == velocity_at(self, now)
+  claim result.position == position_at(self, now)
 
   @stroke.reading_after(now - @since, @start, @limits.acceleration)
 }
@@ -58,7 +61,40 @@ spec fn velocity_at(slide: Slide, now: Micros) -> Velocity {
   toward(at_turn, stroke.finish, acceleration * max(time - stroke.turn_after, 0))
 }
 
-spec fn toward(velocity: Velocity, goal: Velocity, change: Int) -> Velocity {
+pub spec fn position_at(slide: Slide, now: Micros) -> Microns {
+  slide.start.position + stroke_distance(
+    slide.stroke,
+    slide.start.velocity,
+    now - slide.since,
+    slide.limits.acceleration,
+  )
+}
+
+// How far a cup that began a stroke at this velocity has gone, rounded as the code rounds it.
+pub spec fn stroke_distance(
+  stroke: Stroke,
+  velocity: Velocity,
+  time: Int,
+  acceleration: Acceleration,
+) -> Microns {
+  (before, after) = (min(time, stroke.turn_after), max(time - stroke.turn_after, 0))
+  at_turn = toward(velocity, stroke.cruise, acceleration * before)
+  ramp_distance(velocity, stroke.cruise, before, acceleration)
+    + ramp_distance(at_turn, stroke.finish, after, acceleration)
+}
+
+pub spec fn ramp_distance(
+  velocity: Velocity,
+  goal: Velocity,
+  time: Int,
+  acceleration: Acceleration,
+) -> Microns {
+  reached = toward(velocity, goal, acceleration * time)
+  change = reached - velocity
+  (reached * time - change * change.abs() / (2 * acceleration)) / second
+}
+
+pub spec fn toward(velocity: Velocity, goal: Velocity, change: Int) -> Velocity {
   if velocity < goal { min(velocity + change, goal) } else { max(velocity - change, goal) }
 }
 
@@ -67,6 +103,35 @@ pub proof fn acceleration_is_limited(slide: Slide, earlier: Micros, later: Micro
 
   claim (velocity_at(slide, later) - velocity_at(slide, earlier)).abs()
     <= slide.limits.acceleration * (later - earlier)
+}
+
+// The sum of the velocities at both ends of each microsecond of the stroke so far.
+spec fn velocity_sum(slide: Slide, now: Micros) -> Int {
+  decreases max(now - slide.since, 0)
+
+  if now <= slide.since { return 0 }
+  velocity_sum(slide, now - 1) + velocity_at(slide, now - 1) + velocity_at(slide, now)
+}
+
+// However long a stroke lasts, the cup is within 3 micrometers of where its velocity has taken it.
+pub proof fn position_follows_velocity(slide: Slide, now: Micros) {
+  require now >= slide.since
+
+  spec distance = position_at(slide, now) - position_at(slide, slide.since)
+  claim (2 * second * distance - velocity_sum(slide, now)).abs() <= 2 * second * 3
+
+  spec (start, stroke, acceleration) =
+    (slide.start.velocity, slide.stroke, slide.limits.acceleration)
+  spec before = min(now - slide.since, stroke.turn_after)
+  spec after = max(now - slide.since - stroke.turn_after, 0)
+  sum_splits_at_turn(slide, now)
+  ramp_follows_velocity(start, stroke.cruise, before, acceleration)
+  ramp_follows_velocity(
+    toward(start, stroke.cruise, acceleration * before),
+    stroke.finish,
+    after,
+    acceleration,
+  )
 }
 
 // Where a cup that began this stroke at `start` is after some time.
@@ -83,6 +148,9 @@ pub fn Stroke.reading_after(
 
 // Speeds up or slows down to `goal`, and holds that for whatever is left of the time.
 fn ramp(start: Reading, goal: Velocity, time: Size, acceleration: Acceleration) -> Reading {
+  claim result.velocity == toward(start.velocity, goal, acceleration * time)
+  claim result.position == start.position + ramp_distance(start.velocity, goal, time, acceleration)
+
   most = acceleration * time
   change = (goal - start.velocity).clamp(-most, most)
   velocity = start.velocity + change
