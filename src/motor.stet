@@ -34,14 +34,15 @@ pub fn Slide.follow(edit self, stroke: Stroke, now: Micros) {
   claim @reading_at(now) == (old self).reading_at(now)
   claim @limits == old @limits
 
-  top = @limits.speed
   @start = @reading_at(now)
   @since = now
-  @stroke = Stroke {
-    cruise: stroke.cruise.clamp(-top, top),
-    turn_after: stroke.turn_after,
-    finish: stroke.finish.clamp(-top, top),
-  }
+  @stroke = stroke.within(@limits)
+}
+
+// The stroke that a motor really makes when it's given this one.
+pub fn Stroke.within(self, limits: Limits) -> Stroke {
+  top = limits.speed
+  Stroke { ..self, cruise: @cruise.clamp(-top, top), finish: @finish.clamp(-top, top) }
 }
 
 pub fn Slide.reading_at(self, now: Micros) -> Reading {
@@ -49,40 +50,40 @@ pub fn Slide.reading_at(self, now: Micros) -> Reading {
 
   claim result.velocity.abs() <= @limits.speed
   claim result.velocity == velocity_at(self, now)
-  claim result.position == position_at(self, now)
+  claim result.position == @motion_at(now).position
 
   @stroke.reading_after(now - @since, @start, @limits.acceleration)
 }
 
-spec fn velocity_at(slide: Slide, now: Micros) -> Velocity {
-  (stroke, acceleration) = (slide.stroke, slide.limits.acceleration)
-  time = now - slide.since
-  at_turn = toward(slide.start.velocity, stroke.cruise, acceleration * min(time, stroke.turn_after))
-  toward(at_turn, stroke.finish, acceleration * max(time - stroke.turn_after, 0))
+// A Reading for proofs, whose numbers have no limit.
+pub spec data Motion { position: Microns, velocity: Velocity }
+
+pub spec fn Reading.motion(self) -> Motion { Motion { position: @position, velocity: @velocity } }
+
+pub spec fn Slide.motion_at(self, now: Micros) -> Motion {
+  @stroke.motion_after(now - @since, @start.motion(), @limits.acceleration)
 }
 
-pub spec fn position_at(slide: Slide, now: Micros) -> Microns {
-  slide.start.position + stroke_distance(
-    slide.stroke,
-    slide.start.velocity,
-    now - slide.since,
-    slide.limits.acceleration,
-  )
-}
+spec fn velocity_at(slide: Slide, now: Micros) -> Velocity { slide.motion_at(now).velocity }
 
-// How far a cup that began a stroke at this velocity has gone, rounded as the code rounds it.
-pub spec fn stroke_distance(
-  stroke: Stroke,
-  velocity: Velocity,
+pub spec fn Stroke.motion_after(
+  self,
   time: Int,
+  start: Motion,
   acceleration: Acceleration,
-) -> Microns {
-  (before, after) = (min(time, stroke.turn_after), max(time - stroke.turn_after, 0))
-  at_turn = toward(velocity, stroke.cruise, acceleration * before)
-  ramp_distance(velocity, stroke.cruise, before, acceleration)
-    + ramp_distance(at_turn, stroke.finish, after, acceleration)
+) -> Motion {
+  at_turn = start.ramped(@cruise, min(time, @turn_after), acceleration)
+  at_turn.ramped(@finish, max(time - @turn_after, 0), acceleration)
 }
 
+pub spec fn Motion.ramped(self, goal: Velocity, time: Int, acceleration: Acceleration) -> Motion {
+  Motion {
+    position: @position + ramp_distance(@velocity, goal, time, acceleration),
+    velocity: toward(@velocity, goal, acceleration * time),
+  }
+}
+
+// This is rounded as the code rounds it.
 pub spec fn ramp_distance(
   velocity: Velocity,
   goal: Velocity,
@@ -117,7 +118,7 @@ spec fn velocity_sum(slide: Slide, now: Micros) -> Int {
 pub proof fn position_follows_velocity(slide: Slide, now: Micros) {
   require now >= slide.since
 
-  spec distance = position_at(slide, now) - position_at(slide, slide.since)
+  spec distance = slide.motion_at(now).position - slide.motion_at(slide.since).position
   claim (2 * second * distance - velocity_sum(slide, now)).abs() <= 2 * second * 3
 
   spec (start, stroke, acceleration) =
@@ -141,6 +142,8 @@ pub fn Stroke.reading_after(
   start: Reading,
   acceleration: Acceleration,
 ) -> Reading {
+  claim result.motion() == @motion_after(time, start.motion(), acceleration)
+
   if time <= @turn_after { return ramp(start, @cruise, time, acceleration) }
   at_turn = ramp(start, @cruise, @turn_after, acceleration)
   ramp(at_turn, @finish, time - @turn_after, acceleration)
@@ -148,8 +151,7 @@ pub fn Stroke.reading_after(
 
 // Speeds up or slows down to `goal`, and holds that for whatever is left of the time.
 fn ramp(start: Reading, goal: Velocity, time: Size, acceleration: Acceleration) -> Reading {
-  claim result.velocity == toward(start.velocity, goal, acceleration * time)
-  claim result.position == start.position + ramp_distance(start.velocity, goal, time, acceleration)
+  claim result.motion() == start.motion().ramped(goal, time, acceleration)
 
   most = acceleration * time
   change = (goal - start.velocity).clamp(-most, most)

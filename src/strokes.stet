@@ -1,7 +1,9 @@
 // Works out the two kinds of stroke that a cup makes. Both have closed forms, so a stroke can be
 // planned again whenever a sensor reports.
+part proofs/strokes
+
 import ./machine { Rail }
-import ./motor { Limits, Reading, Stroke }
+import ./motor { Acceleration, Limits, Motion, Reading, Stroke }
 import ./units { Microns, Velocity, millimeter, second }
 
 // A stroke is timed to the microsecond, so it can end this many micrometers from its target.
@@ -9,6 +11,12 @@ pub const stopping_error = 100
 
 // The quickest stroke that brings a cup to rest at `target`.
 pub fn return_stroke(from: Reading, target: Microns, limits: Limits) -> Stroke {
+  claim result.finish == 0 and result.cruise.abs() <= limits.speed
+  claim if from.velocity.abs() <= limits.speed {
+    at_turn = result.motion_after(result.turn_after, from.motion(), limits.acceleration)
+    stops_between(target - stopping_error, target + stopping_error, at_turn, limits.acceleration)
+  }
+
   acceleration = limits.acceleration
   braking = from.velocity * from.velocity.abs() / 2
   remaining = (target - from.position) * second * acceleration
@@ -19,11 +27,25 @@ pub fn return_stroke(from: Reading, target: Microns, limits: Limits) -> Stroke {
   peak_squared = forward * remaining + velocity * velocity / 2
   peak = min(peak_squared.isqrt(), limits.speed)
   cruise_time = if peak == 0 { 0 } else { (peak_squared - peak * peak) / (peak * acceleration) }
-  Stroke {
-    cruise: forward * peak,
-    turn_after: (peak - velocity).abs().ceil_div(acceleration) + cruise_time,
-    finish: 0,
+  turn_after = (peak - velocity).abs().ceil_div(acceleration) + cruise_time
+  stroke = Stroke { cruise: forward * peak, turn_after, finish: 0 }
+  proof if from.velocity.abs() <= limits.speed {
+    prove velocity <= 0 or peak_squared >= velocity * velocity - 1
+    prove peak >= velocity - 1
+    prove peak * peak <= peak_squared
+    turns_in_time(
+      forward * (target - from.position),
+      velocity,
+      peak_squared,
+      peak,
+      cruise_time,
+      turn_after,
+      acceleration,
+    )
+    turns_either_way(from.motion(), target, forward, stroke, acceleration)
   }
+
+  stroke
 }
 
 // How long a stroke takes to reach its finishing speed, if it reaches its cruising speed first.
@@ -78,8 +100,83 @@ pub fn is_close(actual: Reading, goal: Reading) -> Bool {
 // Whether a cup that can stop on its rail now still can throughout a stroke that lasts for `time`.
 // Its stopping point only moves one way before the turn, and one way after, so two tests cover it.
 pub fn stays_on(rail: Rail, stroke: Stroke, from: Reading, time: Size, limits: Limits) -> Bool {
+  claim if result {
+    is_aimed_between(
+      rail.low - 1,
+      rail.high + 1,
+      stroke.within(limits),
+      from.motion(),
+      time,
+      limits.acceleration,
+    )
+  }
+
   [stroke.turn_after, time].all(moment => {
-    reading = stroke.reading_after(moment, from, limits.acceleration)
+    reading = stroke.within(limits).reading_after(moment, from, limits.acceleration)
     rail.has(reading.stopping_point(limits.acceleration))
   })
+}
+
+// Whether a cup that braked now would stop between two places.
+pub spec fn stops_between(
+  low: Microns,
+  high: Microns,
+  cup: Motion,
+  acceleration: Acceleration,
+) -> Bool {
+  scale = 2 * acceleration * second
+  scale * low <= scale * cup.position + cup.velocity * cup.velocity.abs() <= scale * high
+}
+
+pub spec fn can_stop_on(rail: Rail, cup: Motion, acceleration: Acceleration) -> Bool {
+  rail.low <= cup.position <= rail.high and stops_between(rail.low, rail.high, cup, acceleration)
+}
+
+// Whether the cup could stop between two places at the stroke's turn, and either does or still
+// could when `time` is up.
+pub spec fn is_aimed_between(
+  low: Microns,
+  high: Microns,
+  stroke: Stroke,
+  from: Motion,
+  time: Int,
+  acceleration: Acceleration,
+) -> Bool {
+  at_turn = stroke.motion_after(stroke.turn_after, from, acceleration)
+  at_end = stroke.motion_after(time, from, acceleration)
+  stops_between(low, high, at_turn, acceleration)
+    and (stroke.finish == 0 or stops_between(low, high, at_end, acceleration))
+}
+
+// The two micrometers at each end are for rounding.
+pub spec fn is_aimed_inside(
+  rail: Rail,
+  stroke: Stroke,
+  from: Motion,
+  time: Int,
+  acceleration: Acceleration,
+) -> Bool {
+  is_aimed_between(rail.low + 2, rail.high - 2, stroke, from, time, acceleration)
+}
+
+// Such a stroke is safe at every moment until its end, and not just at the two that were tested.
+pub proof fn keeps_to_rail(
+  rail: Rail,
+  stroke: Stroke,
+  from: Motion,
+  time: Int,
+  end: Int,
+  acceleration: Acceleration,
+) {
+  require 0 <= time <= end, can_stop_on(rail, from, acceleration)
+  require is_aimed_inside(rail, stroke, from, end, acceleration)
+
+  claim can_stop_on(rail, stroke.motion_after(time, from, acceleration), acceleration)
+
+  spec turn = stroke.turn_after
+  ramp_keeps_to_rail(rail, from, stroke.cruise, min(time, turn), turn, acceleration)
+  if time > turn {
+    spec at_turn = from.ramped(stroke.cruise, turn, acceleration)
+    ramp_keeps_to_rail(rail, at_turn, stroke.finish, time - turn, end - turn, acceleration)
+  }
 }
