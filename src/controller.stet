@@ -1,5 +1,7 @@
 // The machine's brain. It's given the plan, the data sheet, its clock and its sensors' signals, and
 // it answers with orders. It never sees the world or the seed.
+part proofs/controller
+
 import ./beam { Beam }
 import ./conditions { Conditions, spread }
 import ./estimator { Estimate, Sighting }
@@ -19,7 +21,7 @@ type CupState { is_loaded: Bool = false, target: Microns? }
 
 pub type Controller {
   pattern: Pattern,
-  machine: Machine,
+  pub readonly machine: Machine,
   conditions: Conditions,
   beams: List<Beam>,
   pub readonly beat: Beat = 0,  // The beat whose throw is next.
@@ -44,11 +46,23 @@ pub fn Controller.new(plan: Plan, conditions: Conditions) -> Controller {
 
 // When `wake` has to be called next: as each beat begins, and again for its throw.
 pub fn Controller.next_alarm(self) -> Micros {
+  claim result == @alarm()
+
   if @has_beat_begun { @machine.throw_time(@beat) } else { @machine.catch_time(@beat) }
 }
 
 pub fn Controller.wake(edit self, encoders: Encoders, edit orders: List<Order>) {
   require encoders.now == @next_alarm()
+  proved require @is_possible(encoders) and orders.is_empty()
+
+  claim @machine == old @machine and @are_safe_from(orders, encoders)
+
+  // A throw stroke would run on off the rail, so it's always replaced when its time is up.
+  claim every cup: Cup {
+    @deadline(cup) == (old self).deadline(cup) or moves(orders, cup)
+  }
+
+  claim @alarm() >= encoders.now
 
   (beat, cup) = (@beat, cup_on(@beat))
   if not @has_beat_begun {
@@ -76,6 +90,11 @@ pub fn Controller.hear(
   encoders: Encoders,
   edit orders: List<Order>,
 ) -> Beat? {
+  proved require @is_possible(encoders) and @are_safe_from(orders, encoders)
+
+  claim @are_safe_from(orders, encoders) and (old orders).is_prefix_of(orders)
+  claim @machine == old @machine and @beat == old @beat and @alarm() == (old self).alarm()
+
   match signal {
     :cup_loaded(cup) => {
       @cups[Int(cup)].is_loaded = true
@@ -140,6 +159,20 @@ fn Controller.forget(edit self, due: Beat) {
 
 // Starts a cup's throw stroke if it has a ball to throw, and otherwise sends it to its next catch.
 fn Controller.steer(edit self, cup: Cup, encoders: Encoders, edit orders: List<Order>) {
+  proved require @is_possible(encoders)
+
+  // It orders at most one stroke, which keeps the cup on its rail until its next throw.
+  claim orders == old orders
+    or (orders.last() is some(order)
+      and order is :slide(moved, stroke)
+      and moved == cup
+      and orders == old orders + [order]
+      and @is_safe(cup, stroke, encoders.of(cup).motion(), encoders.now))
+  claim if old @cups[Int(cup)].target is none { orders.size > old orders.size }
+  claim every other: Cup {
+    if other != cup { @cups[Int(other)] == old @cups[Int(other)] }
+  }
+
   (beat, from, limits) = (@next_beat(cup), encoders.of(cup), @machine.limits())
   rail = @machine.usable_rail(cup)
   if @cups[Int(cup)].is_loaded and @pattern.throw_on(beat) > 0 {
@@ -150,6 +183,8 @@ fn Controller.steer(edit self, cup: Cup, encoders: Encoders, edit orders: List<O
     // A catch in a bad place may leave no safe way to throw. Then the rail matters more than the
     // ball.
     if strokes.stays_on(rail, stroke, from, time, limits) {
+      prove intended.start == @deadline(cup)
+      proof throw_is_safe(self, cup, stroke, from.motion(), encoders.now)
       @cups[Int(cup)].target = none
       orders.push(:slide(cup, stroke))
       return
@@ -164,5 +199,7 @@ fn Controller.steer(edit self, cup: Cup, encoders: Encoders, edit orders: List<O
 
   if @cups[Int(cup)].target == target { return }
   @cups[Int(cup)].target = target
-  orders.push(:slide(cup, strokes.return_stroke(from, target, limits)))
+  stroke = strokes.return_stroke(from, target, limits)
+  proof return_is_safe(self, cup, stroke, from.motion(), encoders.now, target)
+  orders.push(:slide(cup, stroke))
 }

@@ -18,7 +18,12 @@ pub data Reading { position: Microns, velocity: Velocity }
 // began, and then ramp to `finish`. Each ramp uses the motor's full acceleration.
 pub data Stroke { cruise: Velocity, turn_after: Size, finish: Velocity }
 
-pub type Slide { pub readonly limits: Limits, since: Micros, start: Reading, stroke: Stroke }
+pub type Slide {
+  pub readonly limits: Limits,
+  pub readonly since: Micros,
+  pub readonly start: Reading,
+  pub readonly stroke: Stroke,
+}
   claim @start.velocity.abs() <= @limits.speed
   claim @stroke.cruise.abs() <= @limits.speed and @stroke.finish.abs() <= @limits.speed
 
@@ -33,6 +38,8 @@ pub fn Slide.follow(edit self, stroke: Stroke, now: Micros) {
   // A cup never jumps, or changes speed in an instant.
   claim @reading_at(now) == (old self).reading_at(now)
   claim @limits == old @limits
+  claim old @since <= now and @since == now and @start.motion() == (old self).motion_at(now)
+  claim @stroke == stroke.within(@limits)
 
   @start = @reading_at(now)
   @since = now
@@ -72,6 +79,8 @@ pub spec fn Stroke.motion_after(
   start: Motion,
   acceleration: Acceleration,
 ) -> Motion {
+  opaque
+
   at_turn = start.ramped(@cruise, min(time, @turn_after), acceleration)
   at_turn.ramped(@finish, max(time - @turn_after, 0), acceleration)
 }

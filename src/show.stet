@@ -1,5 +1,7 @@
 // Runs the world and the controller together, and keeps the score. This is the only module that
 // sees both, and all that it passes to the controller is signals and encoder readings.
+part proofs/show
+
 import ./balls { Airborne, Ball }
 import ./conditions { Conditions }
 import ./controller { Controller }
@@ -51,6 +53,7 @@ pub type Show {
 }
   // Balls proves that those held, flying and dropped add up to this total.
   claim @world.balls.total == @plan.pattern.ball_count()
+  claim @world.machine == @plan.machine and @controller.machine == @plan.machine
   claim every pub method {
     if lists_each_drop(old self) { lists_each_drop(self) }
   }
@@ -60,9 +63,14 @@ spec fn lists_each_drop(show: Show) -> Bool { listed_balls(show) == show.world.b
 
 spec fn listed_balls(show: Show) -> [Ball] { show.score.drops.map(drop => drop.airborne.ball) }
 
+// Whether each cup's stroke keeps it on its rail until the controller next has to steer it.
+pub spec fn Show.is_under_control(self) -> Bool {
+  @orders.is_empty() and @now <= @controller.alarm() and every cup: Cup { @is_covered(cup) }
+}
+
 // The show ends with its last beat's throw, or when every ball is on the floor.
 pub fn Show.new(plan: Plan, conditions: Conditions, beats: BeatCount, seed: u64) -> Show {
-  claim result.plan == plan and lists_each_drop(result)
+  claim result.plan == plan and lists_each_drop(result) and result.is_under_control()
 
   Show {
     plan,
@@ -77,14 +85,23 @@ pub fn Show.is_over(self) -> Bool { @now == @end or @is_floor_full() }
 
 fn Show.is_floor_full(self) -> Bool { @score.drops.size == @world.balls.total }
 
-pub fn Show.finish(edit self, observe: fn(Outcome)) { @run_until(@end, observe) }
+pub fn Show.finish(edit self, observe: fn(Outcome)) {
+  proved require @is_under_control()
+
+  @run_until(@end, observe)
+}
 
 pub fn Show.run_until(edit self, time: Micros, observe: fn(Outcome)) {
   require time >= @now
+  proved require @is_under_control()
+
+  claim every cup: Cup { @world.is_on_rail_until(cup, @now) } by { has_kept_to_rail(self, cup) }
+  claim @is_under_control()
 
   deadline = min(time, @end)
   while not @is_floor_full() {
     invariant if lists_each_drop(old self) { lists_each_drop(self) }
+    invariant @is_under_control()
 
     alarm = @controller.next_alarm()
     if @world.step(min(alarm, deadline)) is some((moment, happening)) {
@@ -93,6 +110,7 @@ pub fn Show.run_until(edit self, time: Micros, observe: fn(Outcome)) {
     } else if alarm <= deadline {
       @now = alarm
       beat = @controller.beat
+      prove every cup: Cup { @has_kept_safe(cup) } by { kept_safe(self, cup) }
       @controller.wake(@world.encoders(alarm), edit @orders)
       @obey(beat)
     } else {
@@ -103,9 +121,13 @@ pub fn Show.run_until(edit self, time: Micros, observe: fn(Outcome)) {
 }
 
 fn Show.react(edit self, happening: Happening, observe: fn(Outcome)) {
+  proved require @is_under_control()
+
+  claim @is_under_control()
   claim listed_balls(self) == listed_balls(old self) + balls_lost(happening)
   claim @world.balls.dropped == old @world.balls.dropped
 
+  prove every cup: Cup { @has_kept_safe(cup) } by { kept_safe(self, cup) }
   match happening {
     :beam_broken(beam, stamp, thrown_on) => {
       if @signal(:beam_broken(beam, stamp)) is some(credited) and credited != thrown_on {
@@ -138,17 +160,32 @@ fn Show.react(edit self, happening: Happening, observe: fn(Outcome)) {
 }
 
 fn Show.signal(edit self, signal: Signal) -> Beat? {
+  proved require @has_safe_orders()
+
+  claim @has_safe_orders() and (old @orders).is_prefix_of(@orders)
+  claim @controller.beat == old @controller.beat
+    and @controller.alarm() == (old @controller).alarm()
+
   @controller.hear(signal, @world.encoders(@now), edit @orders)
 }
 
 // Carries out the orders that the controller gave on this beat. Feeding a cup leads to more.
 fn Show.obey(edit self, beat: Beat) {
+  proved require @is_ready_to_obey(0)
+
+  claim @is_under_control()
   claim @score.drops == old @score.drops and @world.balls.dropped == old @world.balls.dropped
 
   var at = 0
   while at < @orders.size {
+    invariant at >= 0 and @is_ready_to_obey(at)
+
     match @orders[at] {
-      :slide(cup, stroke) => @world.slide(cup, stroke, @now)
+      :slide(cup, stroke) => {
+        spec before = self
+        @world.slide(cup, stroke, @now)
+        proof obeyed_a_stroke(before, self, at, cup, stroke)
+      }
       :feed(cup) => if @world.feed(cup) { _ = @signal(:cup_loaded(cup)) }
       :kick(cup, up) => @kick(cup, up, beat)
     }
@@ -160,6 +197,8 @@ fn Show.obey(edit self, beat: Beat) {
 }
 
 fn Show.kick(edit self, cup: Cup, up: Velocity, beat: Beat) {
+  claim @world.slides == old @world.slides and @world.balls.dropped == old @world.balls.dropped
+
   release = @world.encoders(@now).of(cup)
   Airborne { ball, flight, .. } = @world.kick(cup, up, beat, @now)
   @score.throws += 1

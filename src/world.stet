@@ -35,15 +35,31 @@ fn is_sooner(a: Event, b: Event) -> Bool { a.time < b.time }
 pub type World {
   pub readonly balls: Balls,
   pub readonly beams: List<Beam>,
-  machine: Machine,
+  pub readonly machine: Machine,
   conditions: Conditions,
-  slides: [Slide; 2],
+  pub readonly slides: [Slide; 2],
   agenda: Heap<Event>,
   // These are apart so that a seed gives the same kicks whatever the beams see.
   kick_errors: random.Rng,
   beam_errors: random.Rng,
 }
-  claim every method { @balls.total == old @balls.total }
+  // Slide proves that it keeps to these limits.
+  claim every slide in @slides {
+    slide.limits.speed == @machine.speed * 1000 and slide.limits.acceleration == @machine.accel
+  }
+  claim every method {
+    @balls.total == old @balls.total and @machine == old @machine
+  }
+  claim every method except [slide] { @slides == old @slides }
+
+// Whether a cup is on its rail at every moment from the start of its stroke until `end`. The ends
+// are written out, so that a slip in `Machine.rail` can't move them.
+pub spec fn World.is_on_rail_until(self, cup: Cup, end: Micros) -> Bool {
+  slide = @slides[Int(cup)]
+  every time in slide.since..=end {
+    @machine.cup * 500 <= cup.side * slide.motion_at(time).position <= @machine.width * 750
+  }
+}
 
 pub fn World.new(plan: Plan, conditions: Conditions, seed: u64) -> World {
   (machine, limits) = (plan.machine, plan.machine.limits())
@@ -64,6 +80,9 @@ pub fn World.encoders(self, now: Micros) -> Encoders {
 }
 
 pub fn World.slide(edit self, cup: Cup, stroke: Stroke, now: Micros) {
+  // No cup ever leaves its rail. This covers each stroke but the last, which `Show.run_until` does.
+  proved require @is_on_rail_until(cup, now)
+
   @slides[Int(cup)].follow(stroke, now)
 }
 
@@ -108,6 +127,8 @@ fn draw_error(edit rng: random.Rng, worst: Int) -> Int {
 
 // Carries out the next event, if there's one by the deadline, and returns it with its time.
 pub fn World.step(edit self, deadline: Micros) -> (Micros, Happening)? {
+  claim if result is some((time, _)) { time <= deadline }
+
   // No ball falls unless the result says so.
   claim @balls.dropped
     == old @balls.dropped + if result is some((_, happening)) { balls_lost(happening) } else { [] }
