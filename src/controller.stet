@@ -92,6 +92,7 @@ pub fn Controller.hear(
 ) -> Beat? {
   proved require @is_possible(encoders) and @are_safe_from(orders, encoders)
 
+  claim feeds(orders) == feeds(old orders)
   claim @are_safe_from(orders, encoders) and (old orders).is_prefix_of(orders)
   claim @machine == old @machine and @beat == old @beat and @alarm() == (old self).alarm()
 

@@ -4,7 +4,7 @@ part proofs/show
 
 import ./balls { Airborne, Ball }
 import ./conditions { Conditions }
-import ./controller { Controller }
+import ./controller { Controller, feeds }
 import ./drops { Belief, Cause, Drop, Miss, Mishap }
 import ./flight { Flight }
 import ./pattern { Beat, Cup, cup_on }
@@ -123,6 +123,15 @@ pub fn Show.run_until(edit self, time: Micros, observe: fn(Outcome)) {
 fn Show.react(edit self, happening: Happening, observe: fn(Outcome)) {
   proved require @is_under_control()
 
+  // A drop tells the controller nothing, and moves no cup.
+  claim if happening is :missed(_) | :collided(_, _) {
+    @controller == old @controller and @world.slides == old @world.slides
+  }
+
+  // Of anything else, it hears just what a sensor could say.
+  claim before Controller.hear(_, signal, _, _) { is_sensed(happening, signal) }
+  claim Controller.wake never called
+
   claim @is_under_control()
   claim listed_balls(self) == listed_balls(old self) + balls_lost(happening)
   claim @world.balls.dropped == old @world.balls.dropped
@@ -159,9 +168,18 @@ fn Show.react(edit self, happening: Happening, observe: fn(Outcome)) {
   @obey(@controller.beat)
 }
 
+spec fn is_sensed(happening: Happening, signal: Signal) -> Bool {
+  match happening {
+    :beam_broken(beam, stamp, _) => signal == :beam_broken(beam, stamp)
+    :caught(_, cup, _) => signal == :cup_loaded(cup)
+    :missed(_) | :collided(_, _) => false
+  }
+}
+
 fn Show.signal(edit self, signal: Signal) -> Beat? {
   proved require @has_safe_orders()
 
+  claim feeds(@orders) == feeds(old @orders)
   claim @has_safe_orders() and (old @orders).is_prefix_of(@orders)
   claim @controller.beat == old @controller.beat
     and @controller.alarm() == (old @controller).alarm()
@@ -174,11 +192,21 @@ fn Show.obey(edit self, beat: Beat) {
   proved require @is_ready_to_obey(0)
 
   claim @is_under_control()
+  claim if old @orders.is_empty() {
+    @controller == old @controller and @world.slides == old @world.slides
+  }
+
+  claim if not feeds(old @orders) { Controller.hear never called }
   claim @score.drops == old @score.drops and @world.balls.dropped == old @world.balls.dropped
 
   var at = 0
   while at < @orders.size {
     invariant at >= 0 and @is_ready_to_obey(at)
+    invariant if not feeds(old @orders) {
+      @orders == old @orders and @controller == old @controller and Controller.hear never called
+    }
+
+    invariant if old @orders.is_empty() { @world.slides == old @world.slides }
 
     match @orders[at] {
       :slide(cup, stroke) => {

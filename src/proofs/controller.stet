@@ -48,6 +48,10 @@ spec fn Controller.is_possible(self, encoders: Encoders) -> Bool {
   max(encoders.left.velocity.abs(), encoders.right.velocity.abs()) <= @machine.speed * 1000
 }
 
+pub spec fn feeds(orders: [Order]) -> Bool {
+  any order in orders { order is :feed(_) }
+}
+
 spec fn moves(orders: [Order], cup: Cup) -> Bool {
   any order in orders { order is :slide(moved, _) and moved == cup }
 }
