@@ -15,6 +15,16 @@ test "a pattern that lands two balls in one cup is rejected" with scenarios {
   })
 }
 
+test "the other patterns that can't be juggled are rejected too" with scenarios {
+  with_tool(() => {
+    expect run_command("run 30")
+      == refusal("the ball thrown on beat 1 lands on beat 4, where a 0 says that the cup is empty")
+    expect run_command("watch 00") == refusal("the pattern has no balls in it")
+    expect run_command("compare 3+3")
+      == refusal("'+' isn't a throw. Write 0 to 9, or a to z for 10 to 35")
+  })
+}
+
 test "the plan for a three-ball cascade" with scenarios {
   expected = """
     Pattern 3: 3 balls, 320 ms a beat, slides of 2000 mm/s and 20 m/s²

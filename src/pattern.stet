@@ -65,6 +65,7 @@ pub fn parse(text: Str) -> Pattern {
 pub fn Pattern.new(throws: [Throw]) -> Pattern {
   claim succeeds == (throws.any(throw => throw > 0) and lands_apart(throws))
   claim if succeeds { result.throws == throws }
+  claim if fails Rejection(rejection) { is_true_of(rejection, throws) }
 
   if not throws.any(throw => throw > 0) { fail Rejection.no_balls }
   if find_clash(throws) is some((first, second)) { fail explain_clash(throws, first, second) }
@@ -74,6 +75,7 @@ pub fn Pattern.new(throws: [Throw]) -> Pattern {
 // Returns the positions of two throws that come down at the same place in the pattern.
 fn find_clash(throws: [Throw]) -> (Beat, Beat)? {
   claim (result is none) == lands_apart(throws)
+  claim if result is some((one, other)) { is_clash(throws, one, other) }
 
   var throwers = List<Beat?>.filled(throws.size, none)
   for beat, throw in throws {
@@ -91,11 +93,39 @@ fn find_clash(throws: [Throw]) -> (Beat, Beat)? {
   none
 }
 
+spec fn is_clash(throws: [Throw], one: Int, other: Int) -> Bool {
+  0 <= one < other < throws.size
+    and (one + throws[one]) % throws.size == (other + throws[other]) % throws.size
+}
+
+// Whether what a rejection says would really happen to someone who juggled these throws.
+spec fn is_true_of(rejection: Rejection, throws: [Throw]) -> Bool {
+  match rejection {
+    :not_a_throw(_) => false
+    :no_balls => every throw in throws { throw == 0 }
+    :two_in_one_cup(first, second, landing) => first < second < landing
+      and lands_on(throws, first, landing)
+      and lands_on(throws, second, landing)
+    :lands_on_a_rest(thrown, landing) =>
+      thrown < landing and lands_on(throws, thrown, landing) and lands_on(throws, landing, landing)
+  }
+}
+
+spec fn lands_on(throws: [Throw], thrown: Int, landing: Int) -> Bool {
+  throws.size > 0 and thrown + throws[thrown.floor_mod(throws.size)] == landing
+}
+
 fn explain_clash(throws: [Throw], one: Beat, other: Beat) -> Rejection {
+  proved require is_clash(throws, one, other)
+
+  claim is_true_of(result, throws)
+
   // The throw that comes down sooner meets the other in a later repeat.
   landing = max(one + throws[one], other + throws[other])
   first = landing - max(throws[one], throws[other])
   second = landing - min(throws[one], throws[other])
+  prove (landing - throws[one]).floor_mod(throws.size) == one
+  prove (landing - throws[other]).floor_mod(throws.size) == other
   if second == landing { return :lands_on_a_rest(first, landing) }
   :two_in_one_cup(first, second, landing)
 }
