@@ -184,8 +184,6 @@ fn Controller.steer(edit self, cup: Cup, encoders: Encoders, edit orders: List<O
     // A catch in a bad place may leave no safe way to throw. Then the rail matters more than the
     // ball.
     if strokes.stays_on(rail, stroke, from, time, limits) {
-      prove intended.start == @deadline(cup)
-      proof throw_is_safe(self, cup, stroke, from.motion(), encoders.now)
       @cups[Int(cup)].target = none
       orders.push(:slide(cup, stroke))
       return

@@ -79,6 +79,7 @@ fn find_clash(throws: [Throw]) -> (Beat, Beat)? {
 
   var throwers = List<Beat?>.filled(throws.size, none)
   for beat, throw in throws {
+    // Each slot that's taken names an earlier throw which comes down there.
     invariant every slot, thrower in throwers {
       if thrower is some(earlier) {
         earlier < beat and (earlier + throws[earlier]) % throws.size == slot
@@ -176,10 +177,7 @@ pub fn Pattern.needs_new_ball(self, beat: Beat) -> Bool {
   claim aloft(self, beat + 1, beat + 1) == aloft(self, beat, beat) + Int(result)
 
   proof gains_a_ball(self, beat)
-  proof if beat >= max_throw {
-    aloft_is_steady(self, beat)
-    aloft_is_steady(self, beat + 1)
-  }
+  proof if beat >= max_throw { aloft_is_steady(self, beat) }
 
   beat < max_throw
     and @throw_on(beat) > 0

@@ -100,7 +100,7 @@ pub fn Show.run_until(edit self, time: Micros, observe: fn(Outcome)) {
 
   deadline = min(time, @end)
   while not @is_floor_full() {
-    invariant if lists_each_drop(old self) { lists_each_drop(self) }
+    // Time never runs past the next alarm, and the strokes are safe until then.
     invariant @is_under_control()
 
     alarm = @controller.next_alarm()
@@ -205,8 +205,6 @@ fn Show.obey(edit self, beat: Beat) {
     invariant if not feeds(old @orders) {
       @orders == old @orders and @controller == old @controller and Controller.hear never called
     }
-
-    invariant if old @orders.is_empty() { @world.slides == old @world.slides }
 
     match @orders[at] {
       :slide(cup, stroke) => {

@@ -32,7 +32,6 @@ pub fn return_stroke(from: Reading, target: Microns, limits: Limits) -> Stroke {
   proof if from.velocity.abs() <= limits.speed {
     prove velocity <= 0 or peak_squared >= velocity * velocity - 1
     prove peak >= velocity - 1
-    prove peak * peak <= peak_squared
     turns_in_time(
       forward * (target - from.position),
       velocity,

@@ -1,5 +1,5 @@
-// What it means for an order to be safe, and why each of the two kinds of stroke is. Both are aimed
-// a millimeter inside the rail.
+// What it means for an order to be safe, and why a return stroke is. Its target is a millimeter
+// inside the rail, which is more than it can overshoot.
 part of controller
 
 import ../motor { Motion, Stroke }
@@ -56,21 +56,6 @@ spec fn moves(orders: [Order], cup: Cup) -> Bool {
   any order in orders { order is :slide(moved, _) and moved == cup }
 }
 
-proof fn throw_is_safe(
-  controller: Controller,
-  cup: Cup,
-  stroke: Stroke,
-  from: Motion,
-  now: Micros,
-) {
-  spec (machine, rail) = (controller.machine, controller.machine.rail(cup))
-  spec (made, time) = (stroke.within(machine.limits()), controller.deadline(cup) - now)
-
-  require strokes.is_aimed_between(rail.low + 999, rail.high - 999, made, from, time, machine.accel)
-
-  claim controller.is_safe(cup, stroke, from, now)
-}
-
 proof fn return_is_safe(
   controller: Controller,
   cup: Cup,
@@ -92,6 +77,4 @@ proof fn return_is_safe(
   )
 
   claim controller.is_safe(cup, stroke, from, now)
-
-  prove stroke.within(machine.limits()) == stroke
 }

@@ -61,12 +61,6 @@ proof fn aloft_never_falls(pattern: Pattern, earlier: Int, later: Int) {
   }
 }
 
-proof fn old_throws_have_landed(pattern: Pattern, until: Int, beat: Int) {
-  require until + max_throw <= beat
-
-  claim aloft(pattern, until, beat) == 0 and time_left(pattern, until, beat) == 0
-}
-
 proof fn repeats(pattern: Pattern, until: Int, beat: Int) {
   require until >= 0, beat >= max_throw
 
@@ -74,12 +68,7 @@ proof fn repeats(pattern: Pattern, until: Int, beat: Int) {
   claim aloft(pattern, until + length, beat + length) == aloft(pattern, until, beat)
   claim time_left(pattern, until + length, beat + length) == time_left(pattern, until, beat)
 
-  if until == 0 {
-    old_throws_have_landed(pattern, length, beat + length)
-  } else {
-    repeats(pattern, until - 1, beat)
-    prove height(pattern, until - 1 + length) == height(pattern, until - 1)
-  }
+  if until > 0 { repeats(pattern, until - 1, beat) }
 }
 
 proof fn aloft_is_steady(pattern: Pattern, beat: Int) {
@@ -90,7 +79,6 @@ proof fn aloft_is_steady(pattern: Pattern, beat: Int) {
   if beat > max_throw {
     aloft_is_steady(pattern, beat - 1)
     repeats(pattern, beat - 1, beat - 1)
-    aloft_never_falls(pattern, beat - 1, beat)
     aloft_never_falls(pattern, beat, beat - 1 + pattern.throws.size)
   }
 }
@@ -112,7 +100,6 @@ proof fn beats_pass(pattern: Pattern, count: Int) {
     beats_pass(pattern, count - 1)
     a_beat_passes(pattern, start + count, start + count - 1)
     aloft_is_steady(pattern, start + count)
-    prove height(pattern, start + count - 1) == pattern.throws[count - 1]
   }
 }
 

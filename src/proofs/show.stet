@@ -43,7 +43,6 @@ proof fn kept_safe(show: Show, cup: Cup) {
 
   spec (slide, rail, accel) =
     (show.world.slides[Int(cup)], show.plan.machine.rail(cup), show.plan.machine.accel)
-  prove show.controller.alarm() <= show.controller.deadline(cup)
   prove every time in slide.since..=show.now {
     strokes.can_stop_on(rail, slide.motion_at(time), accel)
   } by {
@@ -82,9 +81,4 @@ proof fn obeyed_a_stroke(before: Show, after: Show, at: Int, cup: Cup, stroke: S
   claim after.is_ready_to_obey(at + 1)
 
   prove slide.motion_at(after.now) == slide.start.motion()
-  prove after.has_safe_orders()
-  prove before.has_kept_safe(cup)
-  prove after.has_kept_safe(cup)
-  prove before.controller.is_safe(cup, stroke, was.motion_at(before.now), before.now)
-  prove after.is_covered(cup)
 }

@@ -74,8 +74,6 @@ proof fn retreat_stays_below(
     backward_ramp(velocity, goal, time, acceleration)
   } else {
     prove area <= velocity * velocity - reached * reached
-    slowing_rounds_down(velocity, goal, time, acceleration)
-    prove if reached >= 0 { area >= 0 }
   }
 }
 
@@ -83,20 +81,6 @@ proof fn backward_ramp(velocity: Velocity, goal: Velocity, time: Int, accelerati
   require time >= 0, velocity <= 0, toward(velocity, goal, acceleration * time) <= 0
 
   claim ramp_distance(velocity, goal, time, acceleration) <= 0
-
-  prove ramp_area(velocity, goal, time, acceleration) <= 0
-}
-
-proof fn slowing_rounds_down(
-  velocity: Velocity,
-  goal: Velocity,
-  time: Int,
-  acceleration: Acceleration,
-) {
-  require time >= 0, goal <= velocity
-
-  claim 2 * acceleration * second * ramp_distance(velocity, goal, time, acceleration)
-    <= max(ramp_area(velocity, goal, time, acceleration), 0)
 }
 
 proof fn ramp_stays_below(
@@ -117,9 +101,7 @@ proof fn ramp_stays_below(
 
   if goal <= 0 {
     retreat_stays_below(limit, from, goal, time, acceleration)
-  } else if toward(from.velocity, goal, acceleration * time) <= 0 {
-    backward_ramp(from.velocity, goal, time, acceleration)
-  } else {
+  } else if toward(from.velocity, goal, acceleration * time) > 0 {
     reach_grows(from.velocity, goal, time, end, acceleration)
     motor.distance_is_rounded_area(from.velocity, goal, time, acceleration)
     motor.distance_is_rounded_area(from.velocity, goal, end, acceleration)
@@ -181,9 +163,9 @@ proof fn turns_in_time(
   spec late = acceleration * (time - cruise_time) - change.abs()
   spec early = peak_squared - peak * peak - peak * acceleration * cruise_time
   prove cruise_time >= 0 and 0 <= early <= peak * acceleration
-  prove 0 <= late <= acceleration
   prove 0 <= peak * late <= peak * acceleration <= 20 * second * acceleration
-  prove toward(velocity, peak, acceleration * time) == peak
+
+  // The cup would stop on its target, but for the rounding of the two times and of the peak.
   prove reach(velocity, peak, time, acceleration)
     == 2 * peak_squared
       - velocity * velocity
