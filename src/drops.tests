@@ -52,8 +52,8 @@ test "a cup that was busy" {
 
 test "a collision is blamed on the strokes if finishing them would have avoided it" {
   column = flight.between(0, 0, 1_000_000)
-  expect diagnose_collision(column, Flight { ..column, start: 400_000, from: 39_000 }, Machine {})
+  expect diagnose_collision(column, Flight { ..column, start: 400_000, from: 39_990 }, Machine {})
     == :collision
-  expect diagnose_collision(column, Flight { ..column, start: 400_000, from: 41_000 }, Machine {})
+  expect diagnose_collision(column, Flight { ..column, start: 400_000, from: 40_010 }, Machine {})
     == :rushed_throw
 }

@@ -177,6 +177,43 @@ test "on any machine, each drop has the cause that a diary of the show gives" (s
   _ = checked_drops(drawn.setup(seed))
 }
 
+// Otherwise a drop that's put down to a slow motor could be the controller's fault.
+test "on any machine, an empty cup is heading for its ball's latest prediction" (seed: u64) {
+  var show = draw_show(seed)
+  machine = show.plan.machine
+  while not show.is_over() {
+    show.run_until(show.now + machine.beat * 110, _ => {})
+    for cup in Cup.all {
+      track = show.controller.track_due(show.controller.next_beat(cup)) else continue
+      if show.world.balls.in_cup(cup) is not none { continue }
+      slide = show.world.slides[Int(cup)]
+      end = slide.reading_at(slide.since + strokes.duration(slide.stroke, slide.limits))
+      target = machine.usable_rail(cup).nearest(track.estimate.flight.landing_point())
+      expect end.velocity == 0 and (end.position - target).abs() <= 100
+    }
+  }
+}
+
+test "balls never pass through each other, however many are aloft" (seed: u64) {
+  crowded = Machine { ..strong, beat: 150, carry: 100 }
+  var show = start(
+    each("5", "7", "9", "b97531"),
+    Machine { ..crowded, speed: 20_000, accel: 500 },
+    Conditions { throw_error: 1 },
+    seed,
+  )
+  while not show.is_over() {
+    show.run_until(show.now + 50_000, _ => {})
+    flights =
+      show.world.balls.flying.map(airborne => airborne.flight).sorted_by(flight => flight.start)
+    for at, later in flights {
+      for earlier in flights[..at] {
+        expect (later.first_contact(earlier, 40_000) else Int.max_value()) >= show.now
+      }
+    }
+  }
+}
+
 test "each cause of a drop comes up, and fits the facts" {
   var seen = Set<Cause>(), seen_in_midair = Set<Cause>()
 

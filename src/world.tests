@@ -1,4 +1,4 @@
-import ./conditions { BeamEnds }
+import ./conditions { BeamEnds, ThrowError }
 
 const three_beams: List<BeamEnds> = [
   BeamEnds { left: 150, right: 150 },
@@ -59,6 +59,28 @@ test "balls that collide are dropped, and break no more beams" {
   expect happenings[0] is (time, :collided(_, _)) and units.ms(time) == "690"
   expect happenings.size == 1 + 2 * 3
   expect world.balls.tally().dropped == 2
+}
+
+test "a ball is reported by just the beams that it broke before it collided" {
+  // At 690 ms the first ball is falling through 1,049.1 mm, and the second is rising 40 mm below
+  // it.
+  for (height, reports) in [(1008, 2), (1010, 1), (1048, 1), (1050, 2)] {
+    var world = after_a_kick(Conditions {
+      ..perfect,
+      beam: [BeamEnds { left: height, right: height }],
+      delay: 1000,
+    })
+
+    expect world.feed(:left)
+    _ = world.kick(:left, one_second_kick, 2, 400_000)
+    expect world.play_out().count(((_, happening)) => happening is :beam_broken(_, _, _)) == reports
+  }
+}
+
+test "a kick is off by no more than the throw error" (throw_error: ThrowError, seed: u64) {
+  flight = after_a_kick(Conditions { throw_error }, seed).balls.flying[0].flight
+  worst = max(flight.across.abs(), (flight.up - one_second_kick).abs())
+  expect worst * 1000 <= one_second_kick * throw_error.units
 }
 
 test "errors stay within their limits, and have the spread that the controller expects" {
