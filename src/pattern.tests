@@ -5,6 +5,12 @@ test "well-known patterns, and how many balls they take" {
   }
 }
 
+test "each character stands for its own throw" {
+  for at, char in "123456789abcdefghijklmnopqrstuvwxyz".char_list() {
+    expect parse("{char}").throws == [at + 1]
+  }
+}
+
 test "a rejection says what's wrong" {
   expect parse("43") fails :two_in_one_cup(0, 1, 4)
   expect parse("345432") fails :two_in_one_cup(2, 3, 7)

@@ -26,6 +26,15 @@ test "each way that the motors can fall short" {
   expect obstacle("3", Machine { speed: 500 }) is some(:slow_slide(_))
   expect obstacle("3", Machine { accel: 5 }) == :late_throw
   expect obstacle("1", Machine { beat: 600, speed: 3000, accel: 15 }) == :off_the_rail
+  expect obstacle("3", Machine { dwell: 90, carry: 40, accel: 6 }) == :late_return
+}
+
+test "a plan never asks for more than the motors' top speeds" {
+  // A cascade's throw leaves at 3,608.8 mm/s upward, and 570.7 mm/s across.
+  expect obstacle("3", Machine { kick: 3608 }) is some(:weak_kick(_))
+  expect obstacle("3", Machine { kick: 3609 }) is none
+  expect obstacle("3", Machine { speed: 570 }) is some(:slow_slide(_))
+  expect obstacle("3", Machine { speed: 571 }) is not some(:slow_slide(_))
 }
 
 table Sample | text: Str {
