@@ -162,3 +162,15 @@ test "a plan warns of balls that collide even when they're thrown perfectly" wit
     expect run_command("run 423 --throw-error 0").stdout.count("DROPPED, collision") == 2
   })
 }
+
+test "the motor that a plan calls enough for perfect throws keeps them in place" with scenarios {
+  with_tool(() => {
+    // At 21 m/s², each throw stroke would end 0.7 mm short.
+    options = "4 --beat 278 --ball 79"
+    expect run_command("plan {options} --accel 30").stdout.contains("22 m/s² would be enough")
+    expect run_command("run {options} --accel 21 --throw-error 0 --beats 1000").exit_code == 1
+    expect run_command("run {options} --accel 22 --throw-error 0 --beats 1000").stdout.ends_with(
+      "up to 0 mm from the planned catching point\nBalls     0 held + 4 flying + 0 dropped = 4\n"
+    )
+  })
+}
