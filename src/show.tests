@@ -117,6 +117,23 @@ test "on any machine, the balls add up, and the cups keep to their rails and lim
   }
 }
 
+// Half of the machines have the weakest motor that the plan accepts.
+test "on any machine, perfect kicks are caught where they were planned to be" (seed: u64) {
+  for offset in 0..10 {
+    setup = drawn.setup(seed +% u64(offset))
+    conditions = Conditions { ..setup.conditions, throw_error: 0 }
+    var show = Setup { ..setup, conditions }.show()
+    show.finish(outcome => match outcome {
+      :caught(caught) => expect caught.off_plan <= 150 and caught.off_center <= 150
+
+      // The plan has to have said that two balls collide, or have 0 mm to spare.
+      :dropped(drop) => expect drop.cause == :collision
+        and setup.plan.nearest_miss() is some(nearest)
+        and nearest.distance <= setup.plan.machine.ball * 1000
+    })
+  }
+}
+
 // Expects the show's controller to be, at every pause, just like one that was told nothing but the
 // sensors' signals. Returns how many signals that one had after the first drop.
 fn expect_only_signals(setup: Setup) -> Int {
