@@ -31,7 +31,8 @@
 - A pattern with no balls is rejected, and so is one that lands a ball on a 0.
 - A beam reports the moment that a ball's middle crosses it. The controller ignores a report that no ball, or more than one, could explain.
 - A cup within 0.1 mm of where it was sent has got there, so a drop isn't blamed on its motor.
-- A throw stroke counts as finished if the cup is within 1 mm, and 1 mm/s, of the plan at the kick.
+- A throw stroke counts as finished if, at the kick, the cup is within 0.1 mm of the plan and has its speed.
+- A motor can follow a plan only if it could also do so from 0.25 mm to either side of each catching point, since rounding may put a catch there.
 - With no `--beam`, there are four: a cross for the pattern's highest throw, and one for its lowest that rises 140 mm or more.
 - `compare` tries the weakest motor that can follow the plan, 1.25, 1.5, 2 and 3 times that, and `--accel` if it's strong enough.
 - In a pipe or a file, `watch` prints its frames one after another, without waiting.

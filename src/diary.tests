@@ -103,8 +103,7 @@ fn Diary.cause_of(self, miss: Miss) -> Cause {
 fn Diary.unrushed(self, beat: Beat) -> Flight {
   Entry { release, kick, flight, .. } = @throws[beat]
   planned = intended_flight(@setup.plan.pattern, @setup.plan.machine, beat)
-  if (release.position - planned.from).abs() <= 1000
-      and (release.velocity - planned.across).abs() <= 1000 {
+  if (release.position - planned.from).abs() <= 100 and release.velocity == planned.across {
     return flight
   }
 

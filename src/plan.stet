@@ -59,7 +59,20 @@ pub fn intended_flight(pattern: Pattern, machine: Machine, beat: Beat) -> Flight
   Flight { ..flight.between(from, to, machine.catch_time(landing) - start), start }
 }
 
+// Rounding can put even a perfect throw's catch this far from the catching point. That covers the
+// errors of the throw stroke, the flight and the return stroke.
+const leeway = 250
+
+// A step has to work from either side of the catching point too. If its cup couldn't make up a
+// small error, each throw would add to the last one's.
 fn plan_step(pattern: Pattern, machine: Machine, beat: Beat) -> Step {
+  catch_point = machine.catch_point(cup_on(beat))
+  step = step_from(catch_point, pattern, machine, beat)
+  for error in [-leeway, leeway] { _ = step_from(catch_point + error, pattern, machine, beat) }
+  step
+}
+
+fn step_from(place: Microns, pattern: Pattern, machine: Machine, beat: Beat) -> Step {
   (cup, limits, dwell) = (cup_on(beat), machine.limits(), machine.dwell_time())
   flight = intended_flight(pattern, machine, beat)
   if flight.up > machine.top_kick() { fail Infeasible { beat, obstacle: :weak_kick(flight.up) } }
@@ -67,12 +80,13 @@ fn plan_step(pattern: Pattern, machine: Machine, beat: Beat) -> Step {
     fail Infeasible { beat, obstacle: :slow_slide(flight.across.abs()) }
   }
 
-  home = Reading { position: machine.catch_point(cup), velocity: 0 }
+  home = Reading { position: place, velocity: 0 }
   goal = flight.release()
   throw_stroke = strokes.throw_stroke(home, goal, dwell, limits)
   release = throw_stroke.reading_after(dwell, home, limits.acceleration)
   if not strokes.is_close(release, goal) { fail Infeasible { beat, obstacle: :late_throw } }
-  if not strokes.stays_on(machine.usable_rail(cup), throw_stroke, home, dwell, limits) {
+  rail = machine.usable_rail(cup).widened(-leeway)
+  if not strokes.stays_on(rail, throw_stroke, home, dwell, limits) {
     fail Infeasible { beat, obstacle: :off_the_rail }
   }
 

@@ -4,7 +4,7 @@ part proofs/strokes
 
 import ./machine { Rail }
 import ./motor { Acceleration, Limits, Motion, Reading, Stroke }
-import ./units { Microns, Velocity, millimeter, second }
+import ./units { Microns, Velocity, second }
 
 // A stroke is timed to the microsecond, so it can end this many micrometers from its target.
 pub const stopping_error = 100
@@ -90,10 +90,9 @@ fn extra_speed(distance: Int, slack: Velocity) -> Velocity {
   if discriminant <= 0 { slack / 2 } else { (slack - discriminant.isqrt()) / 2 }
 }
 
-// Whether a cup is within a millimeter, and a millimeter a second, of where it should be.
+// Whether a cup has finished its throw stroke, apart from rounding.
 pub fn is_close(actual: Reading, goal: Reading) -> Bool {
-  (actual.position - goal.position).abs() <= millimeter
-    and (actual.velocity - goal.velocity).abs() <= millimeter
+  (actual.position - goal.position).abs() <= stopping_error and actual.velocity == goal.velocity
 }
 
 // Whether a cup that can stop on its rail now still can throughout a stroke that lasts for `time`.
