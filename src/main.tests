@@ -174,3 +174,17 @@ test "the motor that a plan calls enough for perfect throws keeps them in place"
     )
   })
 }
+
+test "rounding can let one motor follow a plan that a stronger one can't" with scenarios {
+  with_tool(() => {
+    // These slides are only just fast enough. 499 m/s² works, and 500 doesn't.
+    marginal = "4 --beat 260 --dwell 45 --carry 30 --speed 259"
+    expect run_command("plan {marginal} --accel 499").stdout.contains("499 m/s² would be enough")
+    expect run_command("compare {marginal} --shows 1").exit_code == 0
+
+    // Here 32 works, and 33 doesn't.
+    output = run_command("compare 2 --beat 50 --dwell 38 --carry 0 --speed 8 --accel 33 --shows 1")
+    expect output.exit_code == 0
+    expect output.stdout.lines()[5..7].map(line => line.words().first()) == ["32", "40"]
+  })
+}
