@@ -1,4 +1,5 @@
 // These tests run the real main on a simulated computer.
+import random
 import extra/tui
 import server/scenarios { CommandResult, run_command, start_command }
 
@@ -186,5 +187,48 @@ test "rounding can let one motor follow a plan that a stronger one can't" with s
     output = run_command("compare 2 --beat 50 --dwell 38 --carry 0 --speed 8 --accel 33 --shows 1")
     expect output.exit_code == 0
     expect output.stdout.lines()[5..7].map(line => line.words().first()) == ["32", "40"]
+  })
+}
+
+fn can_follow(rhythm: Pattern, machine: Machine) -> Bool {
+  _ = Plan(rhythm, machine) catch _ { return false }
+  true
+}
+
+// Its slides are barely fast enough for the strongest motor, so rounding decides which others work.
+fn marginal_machine(rhythm: Pattern, seed: u64) -> Machine {
+  var rng = random.new(seed)
+  var machine = Machine {
+    beat: rng.between(50, 200),
+    dwell: rng.between(40, 90),
+    carry: rng.below(4),
+    speed: 1,
+    accel: 500,
+  }
+
+  while not can_follow(rhythm, machine) { machine.speed += 1 }
+  machine
+}
+
+test "the commands agree with trying every motor in turn" (seed: u64) with scenarios {
+  rhythm = pattern.parse("2")
+  with_tool(() => {
+    for offset in 0..10 {
+      machine = marginal_machine(rhythm, seed +% u64(offset))
+      Machine { beat, dwell, carry, speed, .. } = machine
+      options = "2 --beat {beat} --dwell {dwell} --carry {carry} --speed {speed}"
+      working = List
+        .filled_by(500, below => below + 1)
+        .filter(accel => can_follow(rhythm, Machine { ..machine, accel }))
+      expect run_command("plan {options} --accel 500").stdout
+        .contains("throws, {working[0]} m/s² would be enough")
+
+      own = min(working[0] + 1, 500)
+      output = run_command("compare {options} --accel {own} --shows 1 --beats 1")
+      expect output.exit_code == 0
+      tried = output.stdout.lines()[5..].filter_map(line => line.words().first()?.to_int())
+      expect tried[0] == working[0] and tried.all(accel => working.has(accel))
+      expect tried.has(own) == working.has(own)
+    }
   })
 }
