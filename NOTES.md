@@ -34,5 +34,5 @@
 - A throw stroke counts as finished if, at the kick, the cup is within 0.1 mm of the plan and has its speed.
 - A motor can follow a plan only if it could also do so from 0.25 mm to either side of each catching point, since rounding may put a catch there.
 - With no `--beam`, there are four: a cross for the pattern's highest throw, and one for its lowest that rises 140 mm or more.
-- `compare` tries the weakest motor that can follow the plan, 1.25, 1.5, 2 and 3 times that, and `--accel` if it's strong enough.
+- `compare` tries the weakest motor that can follow the plan, 1.25, 1.5, 2 and 3 times that, and `--accel`. It leaves out any that can't follow the plan, which near a limit may be stronger than one that can.
 - In a pipe or a file, `watch` prints its frames one after another, without waiting.

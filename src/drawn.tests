@@ -39,7 +39,7 @@ fn draw_plan(edit rng: random.Rng) -> Plan {
     rhythm = pattern.parse(patterns[rng.below(patterns.size)])
     least = plan.least_acceleration(rhythm, machine) else continue
     accel = if rng.below(2) == 0 { least } else { max(least, machine.accel) }
-    return Plan(rhythm, Machine { ..machine, accel })
+    return Plan(rhythm, Machine { ..machine, accel }) catch _ { continue }
   }
 }
 

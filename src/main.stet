@@ -113,17 +113,21 @@ fn watch(plan: Plan, conditions: Conditions, length: Length, pace: Pace) {
   Console.print(report.summary(show))
 }
 
-// The user's own motor is tried too, unless it can't follow the plan.
+// The user's own motor is tried too. One that can't follow the plan is left out.
 fn compare(rhythm: Pattern, machine: Machine, series: Series) {
-  strongest = make_plan(rhythm, Machine { ..machine, accel: max_acceleration })
-  least = least_acceleration(rhythm, machine) else panic("the strongest motor works")
+  // If no motor works, the refusal says what stops the strongest.
+  least = least_acceleration(rhythm, machine) else max_acceleration
+  weakest = make_plan(rhythm, Machine { ..machine, accel: least })
   var motors = trial.ladder(least)
-  if machine.accel > least { motors.push_unique(machine.accel) }
+  motors.push_unique(machine.accel)
   motors.sort()
 
-  records =
-    motors.map(accel => (accel, trial.run(make_plan(rhythm, Machine { ..machine, accel }), series)))
-  Console.print(report.comparison(strongest, series, records))
+  records = motors.filter_map(accel => {
+    plan = Plan(rhythm, Machine { ..machine, accel }) catch _ { return none }
+    (accel, trial.run(plan, series))
+  })
+
+  Console.print(report.comparison(weakest, series, records))
 }
 
 fn perform(command: Command) {

@@ -183,10 +183,10 @@ test "rounding can let one motor follow a plan that a stronger one can't" with s
     expect run_command("plan {marginal} --accel 499").stdout.contains("499 m/s² would be enough")
     expect run_command("compare {marginal} --shows 1").exit_code == 0
 
-    // Here 32 works, and 33 doesn't.
+    // Here 32 and 64 work, and 33, 40 and 48 don't.
     output = run_command("compare 2 --beat 50 --dwell 38 --carry 0 --speed 8 --accel 33 --shows 1")
     expect output.exit_code == 0
-    expect output.stdout.lines()[5..7].map(line => line.words().first()) == ["32", "40"]
+    expect output.stdout.lines()[5..7].map(line => line.words().first()) == ["32", "64"]
   })
 }
 

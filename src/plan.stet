@@ -104,14 +104,24 @@ fn time_to_next_catch(pattern: Pattern, machine: Machine, beat: Beat) -> Micros 
   machine.catch_time(next) - machine.throw_time(beat)
 }
 
-// The weakest motor that could follow the plan, with the rest of the machine as it is.
+// The weakest motor that could follow the plan, with the rest of the machine as it is. Each is
+// tried in turn, since near a limit, rounding can stop a motor that's stronger than one that works.
 pub fn least_acceleration(pattern: Pattern, machine: Machine) -> Acceleration? {
-  too_weak = max_acceleration.partition_point(below => {
-    _ = Plan(pattern, Machine { ..machine, accel: below + 1 }) catch _ { return true }
-    false
-  })
+  var hardest: Beat? = none
+  for accel in 1..=max_acceleration {
+    candidate = Machine { ..machine, accel }
+    {
+      // Starting with the beat that stopped the last motor saves planning a long pattern each time.
+      if hardest is some(beat) { _ = plan_step(pattern, candidate, beat) }
+      _ = Plan(pattern, candidate)
+      return accel
+    } catch e {
+      if e.obstacle is :weak_kick(_) | :slow_slide(_) { return none }
+      hardest = e.beat
+    }
+  }
 
-  Acceleration.of(too_weak + 1)
+  none
 }
 
 // Two planned throws, and the least distance between their balls' middles, to the millimeter below.
