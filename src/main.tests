@@ -232,3 +232,14 @@ test "the commands agree with trying every motor in turn" (seed: u64) with scena
     }
   })
 }
+
+test "a ball whose turn was taken by a stray still leaves the feeder" with scenarios {
+  with_tool(() => {
+    // The first ball comes down late, and is still in the cup on the beat that calls for the
+    // second.
+    machine = "--beat 200 --dwell 10 --carry 20 --speed 20000 --accel 500"
+    output = run_command("run 2015 {machine} --throw-error 10 --seed 6").stdout
+    expect output.ends_with("0 held + 0 flying + 2 dropped = 2\n")
+    expect not output.contains("Lasted    200 beats")
+  })
+}
