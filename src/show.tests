@@ -134,6 +134,22 @@ test "on any machine, perfect kicks are caught where they were planned to be" (s
   }
 }
 
+// With so short a dwell, balls often come down after their beat's throw, and become strays.
+test "every ball is thrown, whatever becomes of the others" (seed: u64) {
+  text = each("51", "24", "204", "2015", "2415")
+  hasty = Machine { beat: 200, dwell: 10, carry: 20, speed: 20_000, accel: 500 }
+  for offset in 0..10 {
+    var show = start(text, hasty, Conditions { throw_error: 10 }, seed +% u64(offset))
+    var thrown = Set<Int>()
+    show.finish(outcome => match outcome {
+      :caught(caught) => thrown.add(caught.airborne.ball)
+      :dropped(drop) => thrown.add(drop.airborne.ball)
+    })
+
+    expect thrown.size == show.plan.pattern.ball_count()
+  }
+}
+
 // Expects the show's controller to be, at every pause, just like one that was told nothing but the
 // sensors' signals. Returns how many signals that one had after the first drop.
 fn expect_only_signals(setup: Setup) -> Int {
