@@ -23,7 +23,7 @@
 - An empty cup catches a ball that comes down wholly over its mouth, even one that wasn't meant for it, and throws it on its next beat that isn't a 0.
 - Each cup's rail runs from the machine's middle to three quarters of `--width` from it. The beams' posts stand just beyond.
 - A cup that can't make its throw stroke without leaving its rail heads back to its catching point, and kicks on the beat anyway.
-- A feeder puts a ball in the cup on each opening beat that needs one. Balls still in the feeder count as held.
+- A feeder puts a ball in the cup on each opening beat that needs one. If a stray is in the cup then, the ball waits for the next throw that has none. Balls still in the feeder count as held.
 - A dropped ball isn't replaced. A show ends with its last beat's throw, or when every ball is dropped.
 - Two flying balls that touch are both dropped. A flying ball passes through a ball that's in a cup.
 - A pattern whose perfect throws collide isn't rejected. `plan` warns of it.

@@ -26,6 +26,7 @@ pub type Controller {
   beams: List<Beam>,
   pub readonly beat: Beat = 0,  // The beat whose throw is next.
   has_beat_begun: Bool = false,
+  unfed: Size = 0,  // Balls that the pattern has called for, and that are still in the feeder.
   cups: [CupState; 2],
   tracks: List<Track> = [],
 }
@@ -67,7 +68,12 @@ pub fn Controller.wake(edit self, encoders: Encoders, edit orders: List<Order>) 
   (beat, cup) = (@beat, cup_on(@beat))
   if not @has_beat_begun {
     @has_beat_begun = true
-    if @pattern.needs_new_ball(beat) { orders.push(:feed(cup)) }
+    if @pattern.needs_new_ball(beat) { @unfed += 1 }
+    if @unfed > 0 and @lacks_a_ball(beat) {
+      @unfed -= 1
+      orders.push(:feed(cup))
+    }
+
     return
   }
 
@@ -122,6 +128,13 @@ pub fn Controller.track_due(self, beat: Beat) -> read Track? {
 // The beat that this cup is working toward.
 pub fn Controller.next_beat(self, cup: Cup) -> Beat {
   if cup_on(@beat) == cup { @beat } else { @beat + 1 }
+}
+
+// Whether this beat has a throw, but no ball for it in its cup or on the way.
+fn Controller.lacks_a_ball(self, beat: Beat) -> Bool {
+  @pattern.throw_on(beat) > 0
+    and not @cups[Int(cup_on(beat))].is_loaded
+    and @track_due(beat) is none
 }
 
 // A sighting that two balls could explain is ignored, since the wrong guess would spoil a track.

@@ -212,7 +212,13 @@ fn Show.obey(edit self, beat: Beat) {
         @world.slide(cup, stroke, @now)
         proof obeyed_a_stroke(before, self, at, cup, stroke)
       }
-      :feed(cup) => if @world.feed(cup) { _ = @signal(:cup_loaded(cup)) }
+      :feed(cup) => {
+        if not @world.feed(cup) {
+          panic("only an empty cup is fed, and only while there are balls")
+        }
+
+        _ = @signal(:cup_loaded(cup))
+      }
       :kick(cup, up) => @kick(cup, up, beat)
     }
 
