@@ -49,6 +49,12 @@ test "a blind cup that waits at its catching point isn't called slow" {
   expect score.drops.map(drop => drop.cause) == [:unseen, :unseen, :unseen]
 }
 
+test "a cup uses the beats that have a 0 to get to its next ball" {
+  // It needs more than the last beat or so for these catches.
+  score = perform("4000", Machine { speed: 200, carry: 20 }, Conditions { throw_error: 2 })
+  expect score.drops.is_empty() and score.catches == 49
+}
+
 test "a blind cup drops a ball just when it lands outside the mouth" (seed: u64) {
   var show = start("3", Machine {}, Conditions { blind: true }, seed)
   show.finish(outcome => match outcome {
