@@ -223,7 +223,11 @@ test "on any machine, an empty cup is heading for its ball's latest prediction" 
   while not show.is_over() {
     show.run_until(show.now + machine.beat * 110, _ => {})
     for cup in Cup.all {
-      track = show.controller.track_due(show.controller.next_beat(cup)) else continue
+      // The pattern says which ball is next, so that the controller can't excuse itself.
+      due = List
+        .filled_by(pattern.max_throw, ahead => show.controller.beat + ahead)
+        .first_where(beat => cup_on(beat) == cup and show.plan.pattern.throw_on(beat) > 0)
+      track = show.controller.track_due(due else continue) else continue
       if show.world.balls.in_cup(cup) is not none { continue }
       slide = show.world.slides[Int(cup)]
       end = slide.reading_at(slide.since + strokes.duration(slide.stroke, slide.limits))
