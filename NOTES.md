@@ -21,6 +21,7 @@
 - A ball leaves with its cup's sideways speed. The kick adds the upward speed in an instant, so it has a top speed but no limit on acceleration.
 - A kick's errors in aim and in strength are each up to `--throw-error` of its speed. Small errors are likelier than large ones.
 - An empty cup catches a ball that comes down wholly over its mouth, even one that wasn't meant for it, and throws it on its next beat that isn't a 0.
+- An empty cup heads for the ball that's due on its next beat that isn't a 0. If none is thought to be coming, as after a drop, it waits at its catching point until that beat has passed.
 - Each cup's rail runs from the machine's middle to three quarters of `--width` from it. The beams' posts stand just beyond.
 - A cup that can't make its throw stroke without leaving its rail heads back to its catching point, and kicks on the beat anyway.
 - A feeder puts a ball in the cup on each opening beat that needs one. If a stray is in the cup then, the ball waits for the next throw that has none. Balls still in the feeder count as held.

@@ -7,7 +7,7 @@ import ./conditions { Conditions, spread }
 import ./estimator { Estimate, Sighting }
 import ./flight { Flight }
 import ./machine { Machine }
-import ./pattern { Beat, Cup, Pattern, cup_on }
+import ./pattern { Beat, Cup, Pattern, cup_on, max_throw }
 import ./plan { Plan, intended_flight }
 import ./strokes
 import ./units { Microns, Micros }
@@ -115,7 +115,7 @@ pub fn Controller.hear(
       track.estimate.update(sighting)
       track.sightings += 1
       (thrown_on, due) = (track.thrown_on, track.due)
-      if due <= @beat + 1 { @steer(cup_on(due), encoders, edit orders) }
+      if due == @next_beat(cup_on(due)) { @steer(cup_on(due), encoders, edit orders) }
       thrown_on
     }
   }
@@ -125,8 +125,16 @@ pub fn Controller.track_due(self, beat: Beat) -> read Track? {
   @tracks.first_where(track => track.due == beat)
 }
 
-// The beat that this cup is working toward.
+// The beat that this cup is working toward. It has nothing to do on a 0, so it looks past those, as
+// far ahead as a ball can be due.
 pub fn Controller.next_beat(self, cup: Cup) -> Beat {
+  var beat = @next_turn(cup)
+  while @pattern.throw_on(beat) == 0 and beat < @beat + max_throw { beat += 2 }
+  beat
+}
+
+// The next beat that falls to this cup, even if it's a 0.
+fn Controller.next_turn(self, cup: Cup) -> Beat {
   if cup_on(@beat) == cup { @beat } else { @beat + 1 }
 }
 
@@ -187,9 +195,9 @@ fn Controller.steer(edit self, cup: Cup, encoders: Encoders, edit orders: List<O
     if other != cup { @cups[Int(other)] == old @cups[Int(other)] }
   }
 
-  (beat, from, limits) = (@next_beat(cup), encoders.of(cup), @machine.limits())
-  rail = @machine.usable_rail(cup)
-  if @cups[Int(cup)].is_loaded and @pattern.throw_on(beat) > 0 {
+  (beat, from, limits) = (@next_turn(cup), encoders.of(cup), @machine.limits())
+  (rail, is_loaded) = (@machine.usable_rail(cup), @cups[Int(cup)].is_loaded)
+  if is_loaded and @pattern.throw_on(beat) > 0 {
     intended = intended_flight(@pattern, @machine, beat)
     time = intended.start - encoders.now
     stroke = strokes.throw_stroke(from, intended.release(), time, limits)
@@ -203,7 +211,7 @@ fn Controller.steer(edit self, cup: Cup, encoders: Encoders, edit orders: List<O
     }
   }
 
-  target = if @track_due(beat) is some(track) {
+  target = if not is_loaded and @track_due(@next_beat(cup)) is some(track) {
     rail.nearest(track.estimate.flight.landing_point())
   } else {
     @machine.catch_point(cup)

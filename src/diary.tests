@@ -70,10 +70,12 @@ pub fn Diary.add_miss(edit self, airborne: Airborne, time: Micros, world: World)
   @drops.push(Drop { airborne, time, cause: @cause_of(miss), mishap: :missed(miss) })
 }
 
-// A cup works on each of its beats until that beat's throw.
+// A cup works on each of its beats until that beat's throw, and skips those with a 0. One that has
+// only 0s is given a beat that no ball in the show is due on.
 fn Diary.cup_beat(self, cup: Cup, time: Micros) -> Beat {
   var beat = Int(cup)
   while @setup.plan.machine.throw_time(beat) < time { beat += 2 }
+  while @setup.plan.pattern.throw_on(beat) == 0 and beat < @setup.beats + 35 { beat += 2 }
   beat
 }
 
