@@ -102,6 +102,9 @@ pub fn Controller.hear(
   claim @are_safe_from(orders, encoders) and (old orders).is_prefix_of(orders)
   claim @machine == old @machine and @beat == old @beat and @alarm() == (old self).alarm()
 
+  // An update takes constant time, and a report costs just one. Nothing is ever fitted again.
+  claim Estimate.update.calls.size <= 1
+
   match signal {
     :cup_loaded(cup) => {
       @cups[Int(cup)].is_loaded = true
@@ -212,7 +215,7 @@ fn Controller.steer(edit self, cup: Cup, encoders: Encoders, edit orders: List<O
   }
 
   target = if not is_loaded and @track_due(@next_beat(cup)) is some(track) {
-    rail.nearest(track.estimate.flight.landing_point())
+    rail.nearest(track.estimate.landing_point())
   } else {
     @machine.catch_point(cup)
   }

@@ -4,9 +4,10 @@
 // A ball that meets a beam of slope s at a known age fixes one combination of them, `up - s *
 // across`. That's linear, so a Kalman filter with two unknowns is exact, and its whole memory is
 // the estimate and three numbers for the doubt. It's done in integers, as a small controller would.
+import hint
 import ./beam { Beam, unit_slope }
 import ./flight { Flight }
-import ./units { Micros, Velocity, second }
+import ./units { Microns, Micros, Velocity, second }
 
 // A ball explains a broken beam if it was expected within this many standard deviations.
 const gate = 4
@@ -62,6 +63,16 @@ pub fn Estimate.update(edit self, sighting: Sighting) {
   @across_variance += 1 - Int(with_across * with_across / variance)
   @up_variance += 1 - Int(with_up * with_up / variance)
   @covariance -= Int(with_across * with_up / variance)
+}
+
+// The prediction that a cup is sent to. It's kept out of line so that test/constant_time.sh can
+// tell its code from its caller's.
+pub fn Estimate.landing_point(self) -> Microns {
+  claim terminates
+  claim never allocates
+
+  hint.no_inline()
+  @flight.landing_point()
 }
 
 fn Estimate.residual(self, sighting: Sighting) -> Residual {
