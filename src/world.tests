@@ -77,6 +77,32 @@ test "a ball is reported by just the beams that it broke before it collided" {
   }
 }
 
+test "a collision loses just the reports of beams that hadn't yet been broken" {
+  var outcomes = Set<Bool>()
+  jitter = each(0, 5000)
+
+  // The first ball falls through the beam at about 690 ms. Each later kick moves the collision on
+  // by half a microsecond, from just before that to just after.
+  conditions = Conditions { ..perfect, beam: [BeamEnds { left: 1049, right: 1049 }], jitter }
+  var alone = after_a_kick(conditions)
+  (arrival, _) = alone.play_out()[1]
+  crossing = arrival - 2000 - jitter
+  for kicked in 399_900..400_300 {
+    var world = after_a_kick(conditions)
+    expect world.feed(:left)
+    _ = world.kick(:left, one_second_kick, 2, kicked)
+    happenings = world.play_out()
+    (collision, _) = happenings.first_where(((_, happening)) => happening is :collided(_, _))
+      else panic("the balls collide")
+    is_reported =
+      happenings.any(((time, happening)) => time == arrival and happening is :beam_broken(_, _, 0))
+    expect is_reported == (crossing <= collision)
+    outcomes.add(is_reported)
+  }
+
+  expect outcomes.size == 2
+}
+
 test "a kick is off by no more than the throw error" (throw_error: ThrowError, seed: u64) {
   flight = after_a_kick(Conditions { throw_error }, seed).balls.flying[0].flight
   worst = max(flight.across.abs(), (flight.up - one_second_kick).abs())
