@@ -122,6 +122,17 @@ test "watching a show doesn't change it" with scenarios {
   })
 }
 
+test "every fallen ball is printed once, however the show is seen" with scenarios {
+  with_tool(() => {
+    output = run_command("{each("run", "run --log", "watch")} 5 --blind --throw-error 3").stdout
+    expect output.ends_with("0 held + 0 flying + 5 dropped = 5\n")
+    drops = output.lines().filter(line => line.contains("DROPPED"))
+    for ball in 1..=5 {
+      expect drops.count(line => line.contains("s  ball {ball},")) == 1
+    }
+  })
+}
+
 test "in a terminal, each frame replaces the last, and the show takes its real time"
     with scenarios {
   with_tool(() => {
