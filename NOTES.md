@@ -5,6 +5,9 @@
 - **How many cups are there?** Two, which take turns. Patterns in which both throw at once, or one holds several balls, can't be written.
 - **What does a light beam report?** Only that it was broken, and when. It can't tell where, or by which ball, as a cheap one couldn't.
 - **Does "the performance" mean the show or the score?** The tool gives both.
+- **Is the motor to blame when the prediction was only put right at the last moment?** It is now: "slow motor" asks only whether the final prediction was good. So with beams that are too low or too slow, as in `compare 3 --throw-error 3 --beam 20:60 --beam 60:20 --speed 20000 --accel 500`, even the strongest motor is blamed for nearly every drop. The alternative is a cause "seen too late", which needs a rule for how much warning a motor is owed.
+- **Is a show clean if its balls went astray but none fell?** It is now. A ball that's caught by the wrong cup, or a beat late, counts as a catch. One that falls into a cup which never throws, as the right one in 40 doesn't, is held there while the show runs to its last beat. The alternative is to count those as faults.
+- **Does `--kick` limit the kick that's ordered, or the one that's given?** The one that's ordered, so a ball can leave faster by its throw error. The alternative is to cut such errors off at the limit, or to plan with room for them.
 
 ## Rules that must always hold
 1. A pattern that lands two balls in one cup on the same beat is rejected, and a pattern that can be juggled isn't.
@@ -25,10 +28,11 @@
 - Each cup's rail runs from the machine's middle to three quarters of `--width` from it. The beams' posts stand just beyond.
 - A cup that can't make its throw stroke without leaving its rail heads back to its catching point, and kicks on the beat anyway.
 - A feeder puts a ball in the cup on each opening beat that needs one. If a stray is in the cup then, the ball waits for the next throw that has none. Balls still in the feeder count as held.
-- A dropped ball isn't replaced. A show ends with its last beat's throw, or when every ball is dropped.
+- A dropped ball isn't replaced. A show ends with its last beat's throw, or when every ball is dropped. Balls that are still in the air then count neither as caught nor as dropped.
 - Two flying balls that touch are both dropped. A flying ball passes through a ball that's in a cup.
 - A pattern whose perfect throws collide isn't rejected. `plan` warns of it.
 - A 2 is thrown like any other number, though a person would hold it.
+- A pattern's letters may be capitals.
 - A pattern with no balls is rejected, and so is one that lands a ball on a 0.
 - A beam reports the moment that a ball's middle crosses it. The controller ignores a report that no ball, or more than one, could explain.
 - A cup within 0.1 mm of where it was sent has got there, so a drop isn't blamed on its motor.
