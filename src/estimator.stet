@@ -4,7 +4,6 @@
 // A ball that meets a beam of slope s at a known age fixes one combination of them, `up - s *
 // across`. That's linear, so a Kalman filter with two unknowns is exact, and its whole memory is
 // the estimate and three numbers for the doubt. It's done in integers, as a small controller would.
-import hint
 import ./beam { Beam, unit_slope }
 import ./flight { Flight }
 import ./units { Microns, Micros, Velocity, second }
@@ -65,13 +64,11 @@ pub fn Estimate.update(edit self, sighting: Sighting) {
   @covariance -= Int(with_across * with_up / variance)
 }
 
-// The prediction that a cup is sent to. It's kept out of line so that test/constant_time.sh can
-// tell its code from its caller's.
+// The prediction that a cup is sent to. test/constant_time.sh checks its machine code too.
 pub fn Estimate.landing_point(self) -> Microns {
   claim terminates
   claim never allocates
 
-  hint.no_inline()
   @flight.landing_point()
 }
 

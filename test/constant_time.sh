@@ -1,8 +1,7 @@
 #!/bin/sh
 # Reads the estimator's machine code in the built program, $PROGRAM, and fails if it has a loop or
-# works out a float. It follows calls, apart from the compiler's own for 128-bit integers, for a
-# full stack and for a hint. Recursion is refused too, so what's left runs a fixed number of
-# instructions at most.
+# works out a float. It follows calls, apart from the compiler's own for 128-bit integers and for a
+# full stack. Recursion is refused too, so what's left runs a fixed number of instructions at most.
 set -e
 
 # `stet asm` has to run in the project.
@@ -34,7 +33,7 @@ check() (
   for callee in $(echo "$code" | sed -nE 's/^ +(L[0-9]+: )?call ([^ ]+).*/\2/p' | sort -u); do
     case " $callers $name " in *" $callee "*) refuse "$callee is recursive" ;; esac
     case $callee in
-      'helper.quotient<'* | 'helper.wide<'* | runtime.stop_for_depth | hint.no_inline) ;;
+      'helper.quotient<'* | 'helper.wide<'* | runtime.stop_for_depth) ;;
       *) check "$callee" "$callers $name" ;;
     esac
   done
