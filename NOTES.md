@@ -1,13 +1,7 @@
 # Notes
 
 ## Open questions about the spec
-- **Is a throw's number exactly its time in the air?** It's read as jugglers' siteswap: a 3 lands on the third beat after its own, and is thrown again later in that beat. So it's aloft for 3 beats less the time that it spends in the cup.
-- **How many cups are there?** Two, which take turns. Patterns in which both throw at once, or one holds several balls, can't be written.
-- **What does a light beam report?** Only that it was broken, and when. It can't tell where, or by which ball, as a cheap one couldn't.
-- **Does "the performance" mean the show or the score?** The tool gives both.
 - **Is the motor to blame when the prediction was only put right at the last moment?** It is now: "slow motor" asks only whether the final prediction was good. So with beams that are too low or too slow, as in `compare 3 --throw-error 3 --beam 20:60 --beam 60:20 --speed 20000 --accel 500`, even the strongest motor is blamed for nearly every drop. The alternative is a cause "seen too late", which needs a rule for how much warning a motor is owed.
-- **Is a show clean if its balls went astray but none fell?** It is now. A ball that's caught by the wrong cup, or a beat late, counts as a catch. One that falls into a cup which never throws, as the right one in 40 doesn't, is held there while the show runs to its last beat. The alternative is to count those as faults.
-- **Does `--kick` limit the kick that's ordered, or the one that's given?** The one that's ordered, so a ball can leave faster by its throw error. The alternative is to cut such errors off at the limit, or to plan with room for them.
 
 ## Rules that must always hold
 1. A pattern that lands two balls in one cup on the same beat is rejected, and a pattern that can be juggled isn't.
@@ -19,6 +13,12 @@
 7. The same options and seed always give the same performance.
 
 ## Other rules
+- A throw's number is siteswap's: a 3 lands on the third beat after its own, and is thrown again later in that beat. So it's aloft for 3 beats less the time that it spends in the cup.
+- There are two cups, which take turns. Patterns in which both throw at once, or one holds several balls, can't be written.
+- A beam reports only that it was broken, and when. It can't tell where, or by which ball.
+- The performance is both the show and the score.
+- A show is clean if no ball fell, even if one went astray. A ball that's caught by the wrong cup, or a beat late, counts as a catch. One that falls into a cup which never throws, as the right one in 40 doesn't, is held there to the end.
+- `--kick` limits the kick that's ordered, so a ball can leave faster by its error.
 - The balls move in one upright plane, with no air resistance, spin or bounce.
 - The slides follow their strokes exactly, and their encoders and the switch in each cup are perfect. The errors are in the kicks and the beams.
 - A ball leaves with its cup's sideways speed. The kick adds the upward speed in an instant, so it has a top speed but no limit on acceleration.

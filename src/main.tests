@@ -254,3 +254,31 @@ test "a ball whose turn was taken by a stray still leaves the feeder" with scena
     expect not output.contains("Lasted    200 beats")
   })
 }
+
+test "a show is clean if no ball fell, even if one went astray" with scenarios {
+  with_tool(() => {
+    // Every ball of a 40 is meant for the left cup.
+    machine = "--beat 200 --carry 0 --width 400 --cup 380 --ball 10 --speed 20000 --accel 500"
+    options = "40 {machine} --throw-error 20 --beats 12"
+    expect run_command("run {options} --log").stdout.count("caught right") == 1
+    expect run_command("compare {options} --shows 1").stdout.contains(" 500          1/1 ")
+  })
+}
+
+test "a kick limit that just covers the plan leaves the show as it is" with scenarios {
+  expected = """
+    Pattern 3: 3 balls, 320 ms a beat, slides of 2000 mm/s and 20 m/s²
+    Kicks off by up to 1.0%, beams at 99:431 431:99 265:597 597:265 mm
+
+    Lasted    200 beats, 63.904 s
+    Throws    200
+    Catches   197, and a cup that stood still would have missed 13 of them
+    Accuracy  0.3 mm off the cup's center on average, and 1.1 mm at worst
+    Reach     up to 25 mm from the planned catching point
+    Balls     0 held + 3 flying + 0 dropped = 3
+
+    """
+  with_tool(() => {
+    expect run_command("run 3 --kick 3609") == CommandResult { stdout: expected }
+  })
+}

@@ -342,3 +342,12 @@ test "drops that a stronger motor prevents are blamed on the motor" {
   expect causes("3", Machine { accel: 20 }, conditions).is_empty()
   expect causes("3", Machine { accel: 10 }, conditions) == Set.of([Cause.rushed_throw, :slow_motor])
 }
+
+test "a ball can leave faster than the kick's limit, by no more than its error" {
+  var show = start("3", Machine { kick: 3609 }, Conditions { throw_error: 1 }), fastest = 0
+  show.finish(outcome => {
+    if outcome is :caught(caught) { fastest = max(fastest, caught.airborne.flight.up) }
+  })
+
+  expect 3_609_000 < fastest <= 3_645_090
+}
