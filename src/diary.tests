@@ -7,10 +7,11 @@ import ./drawn { Setup }
 import ./drops { Belief, Cause, Drop, Miss }
 import ./estimator { Estimate, Sighting }
 import ./flight { Flight }
-import ./motor { Reading }
+import ./motor { Limits, Reading }
 import ./pattern { Beat, Cup, cup_on }
 import ./plan { intended_flight }
-import ./units { Micros, Velocity }
+import ./strokes
+import ./units { Microns, Micros, Velocity }
 import ./world { World }
 
 // A report that the controller put down to a throw, and the throw that really broke the beam.
@@ -18,10 +19,14 @@ pub data Report { sighting: Sighting, source: Beat }
 
 data Entry { release: Reading, kick: Velocity, flight: Flight, reports: List<Report> = [] }
 
+// An empty cup was sent to this place.
+data Errand { cup: Cup, time: Micros, place: Microns }
+
 pub type Diary {
   setup: Setup,
   throws: Map<Beat, Entry> = Map(),
   catch_times: Map<Beat, Micros> = Map(),  // By the beat that the cup was working on.
+  errands: List<Errand> = [],              // Those since each cup's last kick.
   pub readonly drops: List<Drop> = [],
 }
 
@@ -29,6 +34,23 @@ pub fn Diary.new(setup: Setup) -> Diary { Diary { setup } }
 
 pub fn Diary.add_throw(edit self, airborne: Airborne, release: Reading, kick: Velocity) {
   @throws[airborne.thrown_on] = Entry { release, kick, flight: airborne.flight }
+  @errands.retain(errand => errand.cup != cup_on(airborne.thrown_on))
+}
+
+// Notes that an empty cup was given a stroke while `next_throw` was the next beat to have its
+// throw, and returns the place that it should have been sent to.
+pub fn Diary.add_errand(edit self, cup: Cup, time: Micros, next_throw: Beat) -> Microns {
+  machine = @setup.plan.machine
+  due = @cup_beat(cup, machine.throw_time(next_throw))
+  var place = machine.catch_point(cup)
+  for beat, _ in @throws {
+    if beat + @setup.plan.pattern.throw_on(beat) == due and not @was_replaced(beat, due) {
+      place = machine.usable_rail(cup).nearest(@belief(beat).landing_point)
+    }
+  }
+
+  @errands.push(Errand { cup, time, place })
+  place
 }
 
 pub fn Diary.add_report(edit self, credited: Beat, report: Report) {
@@ -52,10 +74,7 @@ pub fn Diary.add_miss(edit self, airborne: Airborne, time: Micros, world: World)
   beat = airborne.thrown_on
   due = beat + @setup.plan.pattern.throw_on(beat)
   cup = cup_on(due)
-
-  // A ball that's caught in this one's place is taken for it.
-  was_replaced = @catch_times.get(due) is some(caught) and caught > airborne.flight.start
-  is_given_up = was_replaced or @cup_beat(cup, time) > due
+  is_given_up = @was_replaced(beat, due) or @cup_beat(cup, time) > due
   miss = Miss {
     due,
     landing_point: airborne.flight.landing_point(),
@@ -67,7 +86,31 @@ pub fn Diary.add_miss(edit self, airborne: Airborne, time: Micros, world: World)
     is_mixed_up: @throws[beat].reports.any(report => report.source != beat),
   }
 
-  @drops.push(Drop { airborne, time, cause: @cause_of(miss), mishap: :missed(miss) })
+  @drops.push(Drop { airborne, time, cause: @cause_of(miss, time), mishap: :missed(miss) })
+}
+
+// A ball that's caught in this one's place is taken for it.
+fn Diary.was_replaced(self, beat: Beat, due: Beat) -> Bool {
+  @catch_times.get(due) is some(caught) and caught > @throws[beat].flight.start
+}
+
+// Where an empty cup would be if the strongest motor had run its errands. The first comes at the
+// moment of the kick, unless the cup has been at rest since the show began.
+fn Diary.strongest_position(self, cup: Cup, time: Micros) -> Microns {
+  var reading = Reading { position: @setup.plan.machine.catch_point(cup), velocity: 0 }
+  for beat, entry in @throws {
+    if cup_on(beat) == cup { reading = entry.release }
+  }
+
+  errands = @errands.filter(errand => errand.cup == cup)
+  for at, errand in errands {
+    stroke =
+      strokes.return_stroke(reading, errand.place, Limits { speed: 20_000_000, acceleration: 500 })
+    end = errands.get(at + 1)?.time else time
+    reading = stroke.reading_after(end - errand.time, reading, 500)
+  }
+
+  reading.position
 }
 
 // A cup works on each of its beats until that beat's throw, and skips those with a 0. One that has
@@ -79,7 +122,7 @@ fn Diary.cup_beat(self, cup: Cup, time: Micros) -> Beat {
   beat
 }
 
-fn Diary.cause_of(self, miss: Miss) -> Cause {
+fn Diary.cause_of(self, miss: Miss, time: Micros) -> Cause {
   (machine, side) = (@setup.plan.machine, cup_on(miss.due).side)
   (inner, outer) = (machine.cup * 500 + 1000, machine.width * 750 - 1000)
   (landing, unrushed) = (side * miss.landing_point, side * miss.unrushed_landing)
@@ -96,7 +139,15 @@ fn Diary.cause_of(self, miss: Miss) -> Cause {
   }
 
   if miss.is_cup_full { return :cup_full }
-  if (expected - landing).abs() <= radius { return :slow_motor }
+  if (expected - landing).abs() <= radius {
+    off_center = (@strongest_position(cup_on(miss.due), time) - miss.landing_point).abs()
+    return if 2 * off_center + machine.ball * 1000 <= machine.cup * 1000 {
+      :slow_motor
+    } else {
+      :late_prediction
+    }
+  }
+
   if miss.belief?.sightings == 0 { return :unseen }
   if miss.is_mixed_up { :mixed_up } else { :misjudged }
 }

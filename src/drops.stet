@@ -6,17 +6,18 @@ import ./pattern { Beat, cup_on }
 import ./strokes { stopping_error }
 import ./units { Microns, Micros, millimeter }
 
-pub table Cause | label: Str {
-  collision     | "collision"
-  rushed_throw  | "rushed throw"
-  out_of_reach  | "out of reach"
-  too_early     | "too early"
-  too_late      | "too late"
-  cup_full      | "cup full"
-  slow_motor    | "slow motor"
-  unseen        | "unseen"
-  mixed_up      | "mixed up"
-  misjudged     | "misjudged"
+pub table Cause   | label: Str {
+  collision       | "collision"
+  rushed_throw    | "rushed throw"
+  out_of_reach    | "out of reach"
+  too_early       | "too early"
+  too_late        | "too late"
+  cup_full        | "cup full"
+  slow_motor      | "slow motor"
+  late_prediction | "late prediction"
+  unseen          | "unseen"
+  mixed_up        | "mixed up"
+  misjudged       | "misjudged"
 }
 
 // The controller's last word on a ball.

@@ -6,6 +6,7 @@ import ./diary { Diary, Report }
 import ./drawn { Setup }
 import ./estimator { Sighting }
 import ./pattern { Beat }
+import ./strokes
 import ./units { Micros }
 import ./wiring { Order, Signal }
 import ./world { Happening, World }
@@ -47,32 +48,39 @@ pub fn PlainShow.run_until(edit self, time: Micros) {
 fn PlainShow.sense(edit self, happening: Happening, now: Micros) {
   match happening {
     :beam_broken(beam, time, source) => {
-      credited = @signal(:beam_broken(beam, time), now) else return
       sighting = Sighting { beam: @world.beams[beam], time, timing_spread: @timing_spread }
-      @diary.add_report(credited, Report { sighting, source })
+      @signal(:beam_broken(beam, time), now, Report { sighting, source })
     }
     :caught(_, cup, _) => {
       @diary.add_catch(cup, now)
-      _ = @signal(:cup_loaded(cup), now)
+      @signal(:cup_loaded(cup), now)
     }
     :missed(airborne) => @diary.add_miss(airborne, now, @world)
     :collided(earlier, later) => @diary.add_collision(earlier, later, now)
   }
 }
 
-fn PlainShow.signal(edit self, signal: Signal, now: Micros) -> Beat? {
+fn PlainShow.signal(edit self, signal: Signal, now: Micros, report: Report? = none) {
   var orders = List<Order>()
   credited = @controller.hear(signal, @world.encoders(now), edit orders)
   @signals += 1
+  if credited is some(beat) and report is some(heard) { @diary.add_report(beat, heard) }
   @obey(orders, @controller.beat, now)
-  credited
 }
 
 fn PlainShow.obey(edit self, orders: [Order], beat: Beat, now: Micros) {
   for order in orders {
     match order {
-      :slide(cup, stroke) => @world.slide(cup, stroke, now)
-      :feed(cup) => if @world.feed(cup) { _ = @signal(:cup_loaded(cup), now) }
+      :slide(cup, stroke) => {
+        if @world.balls.in_cup(cup) is none {
+          place = @diary.add_errand(cup, now, @controller.beat)
+          expect stroke
+            == strokes.return_stroke(@world.encoders(now).of(cup), place, @world.machine.limits())
+        }
+
+        @world.slide(cup, stroke, now)
+      }
+      :feed(cup) => if @world.feed(cup) { @signal(:cup_loaded(cup), now) }
       :kick(cup, up) => {
         release = @world.encoders(now).of(cup)
         @diary.add_throw(@world.kick(cup, up, beat, now), release, up)

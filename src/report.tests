@@ -35,6 +35,10 @@ test "each cause comes with its evidence" {
       "and was expected at 335 mm after 2 sightings, but the right cup had only got to 310 mm",
     ),
     (
+      :late_prediction,
+      "and was expected at 335 mm after 2 sightings, but too late for any motor to get the right cup there",
+    ),
+    (
       :mixed_up,
       "but was expected at 335 mm after 2 sightings, at least one of them another ball's",
     ),

@@ -303,7 +303,7 @@ test "each cause of a drop comes up, and fits the facts" {
         :too_early => drop.time <= machine.throw_time(miss.due - 2)
         :too_late => drop.time > machine.throw_time(miss.due)
         :cup_full => miss.is_cup_full
-        :slow_motor =>
+        :slow_motor | :late_prediction =>
           miss.belief is some(belief) and (belief.landing_point - miss.cup_position).abs() > 100
         :unseen | :mixed_up | :misjudged =>
           miss.belief is some(belief) and (belief.landing_point - miss.landing_point).abs() > radius
@@ -335,6 +335,17 @@ test "a part that's missing or perfect isn't blamed" {
 
   // Perfect kicks leave only the pattern to blame.
   expect causes("423", Machine {}, perfect) == Set.of([Cause.collision])
+}
+
+test "on any machine, the strongest motor is never called slow" (seed: u64) {
+  for offset in 0..10 {
+    setup = drawn.setup(seed +% u64(offset))
+    machine = Machine { ..setup.plan.machine, speed: 20_000, accel: 500 }
+    plan = Plan(setup.plan.pattern, machine) catch _ { continue }
+    var show = Setup { ..setup, plan }.show()
+    show.finish(_ => {})
+    expect not show.score.drops.any(drop => drop.cause == :slow_motor)
+  }
 }
 
 test "drops that a stronger motor prevents are blamed on the motor" {
