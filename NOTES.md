@@ -1,7 +1,7 @@
 # Notes
 
 ## Open questions about the spec
-- **Is the motor to blame when the prediction was only put right at the last moment?** It is now: "slow motor" asks only whether the final prediction was good. So with beams that are too low or too slow, as in `compare 3 --throw-error 3 --beam 20:60 --beam 60:20 --speed 20000 --accel 500`, even the strongest motor is blamed for nearly every drop. The alternative is a cause "seen too late", which needs a rule for how much warning a motor is owed.
+- **Should "late prediction" say "too late for any motor" when only the strongest was tried?** It does now. Rarely, a weaker motor catches such a ball by luck, because it hadn't gone as far after an earlier, wrong prediction. `run 300 --beats 5 --throw-error 3 --jitter 2000 --beam 20:60 --beam 60:20 --seed 457` catches its first ball, and with `--speed 20000 --accel 500` drops it as a late prediction. The alternative is to say "even for the strongest motor".
 
 ## Rules that must always hold
 1. A pattern that lands two balls in one cup on the same beat is rejected, and a pattern that can be juggled isn't.
@@ -11,6 +11,8 @@
 5. No cup goes faster, or accelerates harder, than its motor allows, and none leaves its rail.
 6. Every drop is reported once, with its true cause.
 7. The same options and seed always give the same performance.
+8. A drop is blamed on a slow motor only if the strongest motor would have caught that ball, so a machine that has the strongest motor never gets that cause.
+9. Working out a drop's cause changes no throw, catch or drop.
 
 ## Other rules
 - A throw's number is siteswap's: a 3 lands on the third beat after its own, and is thrown again later in that beat. So it's aloft for 3 beats less the time that it spends in the cup.
@@ -35,9 +37,10 @@
 - A pattern's letters may be capitals.
 - A pattern with no balls is rejected, and so is one that lands a ball on a 0.
 - A beam reports the moment that a ball's middle crosses it. The controller ignores a report that no ball, or more than one, could explain.
-- A cup within 0.1 mm of where it was sent has got there, so a drop isn't blamed on its motor.
+- A cup within 0.1 mm of where it was sent has got there, so a drop isn't blamed on its motor, or on a late prediction.
 - A throw stroke counts as finished if, at the kick, the cup is within 0.1 mm of the plan and has its speed.
 - A motor can follow a plan only if it could also do so from 0.25 mm to either side of each catching point, since rounding may put a catch there.
 - With no `--beam`, there are four: a cross for the pattern's highest throw, and one for its lowest that rises 140 mm or more.
 - `compare` tries the weakest motor that can follow the plan, 1.25, 1.5, 2 and 3 times that, and `--accel`. It leaves out any that can't follow the plan, which near a limit may be stronger than one that can.
+- Causes that tie in `compare` come in the order of README.md's table, so "late prediction" follows "slow motor".
 - In a pipe or a file, `watch` prints its frames one after another, without waiting.

@@ -189,7 +189,7 @@ fn Controller.steer(edit self, cup: Cup, encoders: Encoders, edit orders: List<O
   // It orders at most one stroke, which keeps the cup on its rail until its next throw.
   claim orders == old orders
     or (orders.last() is some(order)
-      and order is :slide(moved, stroke)
+      and order is :slide(moved, stroke, _)
       and moved == cup
       and orders == old orders + [order]
       and @is_safe(cup, stroke, encoders.of(cup).motion(), encoders.now))
@@ -209,7 +209,7 @@ fn Controller.steer(edit self, cup: Cup, encoders: Encoders, edit orders: List<O
     // ball.
     if strokes.stays_on(rail, stroke, from, time, limits) {
       @cups[Int(cup)].target = none
-      orders.push(:slide(cup, stroke))
+      orders.push(:slide(cup, stroke, none))
       return
     }
   }
@@ -224,5 +224,5 @@ fn Controller.steer(edit self, cup: Cup, encoders: Encoders, edit orders: List<O
   @cups[Int(cup)].target = target
   stroke = strokes.return_stroke(from, target, limits)
   proof return_is_safe(self, cup, stroke, from.motion(), encoders.now, target)
-  orders.push(:slide(cup, stroke))
+  orders.push(:slide(cup, stroke, target))
 }

@@ -39,7 +39,7 @@ fn Bench.throw_first_ball(edit self) -> Flight {
   @controller.wake(Encoders { ..at_home(flight.start), left }, edit orders)
   expect orders == [
     :kick(:left, flight.up),
-    :slide(:left, strokes.return_stroke(left, -300_000, Machine {}.limits())),
+    :slide(:left, strokes.return_stroke(left, -300_000, Machine {}.limits()), -300_000),
   ]
   flight
 }
@@ -47,7 +47,8 @@ fn Bench.throw_first_ball(edit self) -> Flight {
 test "a loaded cup makes the planned throw stroke" {
   var cascade = bench("3")
   expect cascade.wake() == [:feed(:left)]
-  expect cascade.hear(:cup_loaded(:left), 0) == [:slide(:left, cascade.plan.steps[0].throw_stroke)]
+  expect cascade.hear(:cup_loaded(:left), 0)
+    == [:slide(:left, cascade.plan.steps[0].throw_stroke, none)]
 }
 
 test "a cup that hasn't reported a ball doesn't kick" {

@@ -75,18 +75,20 @@ pub fn Diary.add_miss(edit self, airborne: Airborne, time: Micros, world: World)
   due = beat + @setup.plan.pattern.throw_on(beat)
   cup = cup_on(due)
   is_given_up = @was_replaced(beat, due) or @cup_beat(cup, time) > due
+  is_cup_full = world.balls.in_cup(cup) is not none
   miss = Miss {
     due,
     landing_point: airborne.flight.landing_point(),
     unrushed_landing: @unrushed(beat).landing_point(),
     cup_position: world.encoders(time).of(cup).position,
-    is_cup_full: world.balls.in_cup(cup) is not none,
+    strongest_position: if is_cup_full { none } else { @strongest_position(cup, time) },
+    is_cup_full,
     cup_beat: @cup_beat(cup, time),
     belief: if is_given_up { none } else { @belief(beat) },
     is_mixed_up: @throws[beat].reports.any(report => report.source != beat),
   }
 
-  @drops.push(Drop { airborne, time, cause: @cause_of(miss, time), mishap: :missed(miss) })
+  @drops.push(Drop { airborne, time, cause: @cause_of(miss), mishap: :missed(miss) })
 }
 
 // A ball that's caught in this one's place is taken for it.
@@ -122,7 +124,7 @@ fn Diary.cup_beat(self, cup: Cup, time: Micros) -> Beat {
   beat
 }
 
-fn Diary.cause_of(self, miss: Miss, time: Micros) -> Cause {
+fn Diary.cause_of(self, miss: Miss) -> Cause {
   (machine, side) = (@setup.plan.machine, cup_on(miss.due).side)
   (inner, outer) = (machine.cup * 500 + 1000, machine.width * 750 - 1000)
   (landing, unrushed) = (side * miss.landing_point, side * miss.unrushed_landing)
@@ -138,9 +140,9 @@ fn Diary.cause_of(self, miss: Miss, time: Micros) -> Cause {
     return if miss.cup_beat < miss.due { :too_early } else { :too_late }
   }
 
-  if miss.is_cup_full { return :cup_full }
+  strongest = miss.strongest_position else return :cup_full
   if (expected - landing).abs() <= radius {
-    off_center = (@strongest_position(cup_on(miss.due), time) - miss.landing_point).abs()
+    off_center = (strongest - miss.landing_point).abs()
     return if 2 * off_center + machine.ball * 1000 <= machine.cup * 1000 {
       :slow_motor
     } else {

@@ -4,6 +4,7 @@ const near_miss = Miss {
   landing_point: 300_000,
   unrushed_landing: 300_000,
   cup_position: 270_000,
+  strongest_position: 302_000,
   is_cup_full: false,
   cup_beat: 5,
   belief: Belief { landing_point: 302_000, sightings: 4 },
@@ -20,6 +21,17 @@ test "the motor is blamed only if the prediction was good enough to catch with" 
   expect cause(wrong) == :misjudged
   expect cause(Miss { ..wrong, is_mixed_up: true }) == :mixed_up
   expect cause(Miss { ..wrong, belief: Belief { landing_point: 250_000, sightings: 0 } }) == :unseen
+}
+
+test "the prediction was late unless the strongest motor would have had the whole ball over the mouth" {
+  expect cause(Miss { ..near_miss, strongest_position: each(280_000, 320_000) }) == :slow_motor
+  expect cause(Miss { ..near_miss, strongest_position: each(270_000, 279_999, 320_001) })
+    == :late_prediction
+}
+
+test "a wrong prediction keeps its cause, wherever the strongest motor would have been" {
+  wrong = Miss { ..near_miss, belief: Belief { landing_point: 270_000, sightings: 2 } }
+  expect cause(Miss { ..wrong, strongest_position: each(270_000, 300_000) }) == :misjudged
 }
 
 test "a ball beyond the rail is blamed on the stroke if that was off, and otherwise on the kick" {
@@ -47,7 +59,8 @@ test "a cup that got to its target isn't slow, even if rounding lost the ball" {
 test "a cup that was busy" {
   expect cause(Miss { ..near_miss, cup_beat: 3 }) == :too_early
   expect cause(Miss { ..near_miss, cup_beat: 7, belief: none }) == :too_late
-  expect cause(Miss { ..near_miss, is_cup_full: true, belief: none }) == :cup_full
+  expect cause(Miss { ..near_miss, strongest_position: none, is_cup_full: true, belief: none })
+    == :cup_full
 }
 
 test "a collision is blamed on the strokes if finishing them would have avoided it" {

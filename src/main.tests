@@ -440,3 +440,11 @@ test "the comparison in README.md" with scenarios {
     expect run_command("compare 3 --throw-error 3") == CommandResult { stdout: expected }
   })
 }
+
+test "a late prediction is named under the picture, and in the list after it" with scenarios {
+  with_tool(() => {
+    output = run_command("watch 3 --throw-error 3 --beam 20:60 --beam 60:20 --beats 5").stdout
+    expect output.contains("last drop: late prediction\n")
+    expect output.contains("ball 2, the 3 on beat 2: DROPPED, late prediction. It came down")
+  })
+}

@@ -4,9 +4,10 @@ part proofs/motor
 
 import ./units { Microns, Micros, Velocity, second }
 
+pub const max_speed = 20_000_000
 pub const max_acceleration = 500
 
-pub type TopSpeed = Int where 1 <= it <= 20_000_000
+pub type TopSpeed = Int where 1 <= it <= max_speed
 pub type Acceleration = Int where 1 <= it <= max_acceleration  // In m/s².
 
 pub data Limits { speed: TopSpeed, acceleration: Acceleration }
@@ -28,8 +29,14 @@ pub type Slide {
   claim @stroke.cruise.abs() <= @limits.speed and @stroke.finish.abs() <= @limits.speed
 
 pub fn Slide.new(limits: Limits, position: Microns) -> Slide {
-  stand_still = Stroke { cruise: 0, turn_after: 0, finish: 0 }
-  Slide { limits, since: 0, start: Reading { position, velocity: 0 }, stroke: stand_still }
+  Slide.braking(limits, Reading { position, velocity: 0 }, 0)
+}
+
+// A motor that takes over a cup, and brings it to rest unless it's given another stroke.
+pub fn Slide.braking(limits: Limits, start: Reading, now: Micros) -> Slide {
+  require start.velocity.abs() <= limits.speed
+
+  Slide { limits, since: now, start, stroke: Stroke { cruise: 0, turn_after: 0, finish: 0 } }
 }
 
 // Abandons the current stroke for a new one. Like a real drive, it tops out if it's asked for more

@@ -71,7 +71,7 @@ fn PlainShow.signal(edit self, signal: Signal, now: Micros, report: Report? = no
 fn PlainShow.obey(edit self, orders: [Order], beat: Beat, now: Micros) {
   for order in orders {
     match order {
-      :slide(cup, stroke) => {
+      :slide(cup, stroke, _) => {
         if @world.balls.in_cup(cup) is none {
           place = @diary.add_errand(cup, now, @controller.beat)
           expect stroke

@@ -12,12 +12,20 @@ fn line_for(cause: Cause, mishap: drops.Mishap) -> Text {
   line.strip_prefix("   2.250 s  ball 2, the 3 on beat 5: DROPPED, ") else panic("{line}")
 }
 
+test "where causes tie in a comparison, a late prediction comes just after a slow motor" {
+  series = Series { conditions: Conditions {}, beats: 200, first_seed: 1, shows: 5 }
+  record = Record { drops: [1; Cause.all.size] }
+  expect comparison(Plan(pattern.parse("3"), Machine {}), series, [(20, record)])
+    .contains("1 cup full, 1 slow motor, 1 late prediction, 1 unseen")
+}
+
 test "each cause comes with its evidence" {
   miss = Miss {
     due: 7,
     landing_point: 340_000,
     unrushed_landing: 340_000,
     cup_position: 310_000,
+    strongest_position: 335_000,
     is_cup_full: false,
     cup_beat: 7,
     belief: Belief { landing_point: 335_000, sightings: 2 },

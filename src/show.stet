@@ -9,6 +9,7 @@ import ./drops { Belief, Cause, Drop, Miss, Mishap }
 import ./flight { Flight }
 import ./pattern { Beat, Cup, cup_on }
 import ./plan { Plan, intended_flight }
+import ./stand_in { StandIn }
 import ./strokes
 import ./units { Microns, Micros, Velocity }
 import ./wiring { Order, Signal }
@@ -49,6 +50,7 @@ pub type Show {
   pub readonly now: Micros = 0,
   end: Micros,
   notes: List<ThrowNote?>,
+  stand_ins: [StandIn; 2],   // By cup.
   orders: List<Order> = [],  // This is empty between events, and is kept to save allocating.
 }
   // Balls proves that those held, flying and dropped add up to this total.
@@ -78,6 +80,10 @@ pub fn Show.new(plan: Plan, conditions: Conditions, beats: BeatCount, seed: u64)
     controller: Controller(plan, conditions),
     end: plan.machine.throw_time(beats - 1),
     notes: List.filled(plan.pattern.ball_count(), none),
+    stand_ins: [
+      StandIn(plan.machine.catch_point(:left)),
+      StandIn(plan.machine.catch_point(:right)),
+    ],
   }
 }
 
@@ -207,7 +213,8 @@ fn Show.obey(edit self, beat: Beat) {
     }
 
     match @orders[at] {
-      :slide(cup, stroke) => {
+      :slide(cup, stroke, target) => {
+        if target is some(place) { @stand_ins[Int(cup)].send(place, @now) }
         spec before = self
         @world.slide(cup, stroke, @now)
         proof obeyed_a_stroke(before, self, at, cup, stroke)
@@ -234,6 +241,7 @@ fn Show.kick(edit self, cup: Cup, up: Velocity, beat: Beat) {
   release = @world.encoders(@now).of(cup)
   Airborne { ball, flight, .. } = @world.kick(cup, up, beat, @now)
   @score.throws += 1
+  @stand_ins[Int(cup)].take_over(release, @now)
 
   planned = intended_flight(@plan.pattern, @plan.machine, beat).release()
   unrushed = if strokes.is_close(release, planned) {
@@ -257,12 +265,14 @@ fn Show.examine(self, airborne: Airborne) -> Miss {
   due = airborne.thrown_on + @plan.pattern.throw_on(airborne.thrown_on)
   cup = cup_on(due)
   note = @note_on(airborne)
+  is_cup_full = @world.balls.in_cup(cup) is not none
   Miss {
     due,
     landing_point: airborne.flight.landing_point(),
     unrushed_landing: note.unrushed.landing_point(),
     cup_position: @world.encoders(@now).of(cup).position,
-    is_cup_full: @world.balls.in_cup(cup) is not none,
+    strongest_position: if is_cup_full { none } else { @stand_ins[Int(cup)].position_at(@now) },
+    is_cup_full,
     cup_beat: @controller.next_beat(cup),
     belief: @controller.track_due(due).map(track => Belief {
       landing_point: track.estimate.flight.landing_point(),

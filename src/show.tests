@@ -344,7 +344,12 @@ test "on any machine, the strongest motor is never called slow" (seed: u64) {
     plan = Plan(setup.plan.pattern, machine) catch _ { continue }
     var show = Setup { ..setup, plan }.show()
     show.finish(_ => {})
-    expect not show.score.drops.any(drop => drop.cause == :slow_motor)
+    for drop in show.score.drops {
+      expect drop.cause != :slow_motor
+      if drop.mishap is :missed(miss) and not miss.is_cup_full {
+        expect miss.strongest_position == miss.cup_position
+      }
+    }
   }
 }
 

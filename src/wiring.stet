@@ -1,7 +1,7 @@
 // All that passes between the machine and its controller.
 import ./motor { Reading, Stroke }
 import ./pattern { Cup }
-import ./units { Micros, Velocity }
+import ./units { Microns, Micros, Velocity }
 
 // Neither sensor can tell one ball from another, and nothing reports a drop.
 pub type Signal = beam_broken(beam: Size, time: Micros) | cup_loaded(Cup)
@@ -14,6 +14,6 @@ pub fn Encoders.of(self, cup: Cup) -> Reading {
 }
 
 pub type Order =
-  | slide(Cup, Stroke)
-  | kick(Cup, Velocity)  // The ball also keeps the cup's own sideways speed.
+  | slide(Cup, Stroke, target: Microns?)  // Where the cup is to stop. A throw stroke has none.
+  | kick(Cup, Velocity)                   // The ball also keeps the cup's own sideways speed.
   | feed(Cup)

@@ -23,7 +23,7 @@ pub spec fn Controller.are_safe(
   now: Micros,
 ) -> Bool {
   every order in orders {
-    if order is :slide(cup, stroke) {
+    if order is :slide(cup, stroke, _) {
       @is_safe(cup, stroke, if cup is :left { left } else { right }, now)
     }
   }
@@ -53,7 +53,7 @@ pub spec fn feeds(orders: [Order]) -> Bool {
 }
 
 spec fn moves(orders: [Order], cup: Cup) -> Bool {
-  any order in orders { order is :slide(moved, _) and moved == cup }
+  any order in orders { order is :slide(moved, _, _) and moved == cup }
 }
 
 proof fn return_is_safe(

@@ -32,7 +32,7 @@ spec fn Show.is_ready_to_obey(self, at: Int) -> Bool {
   @now <= @controller.alarm() and @has_safe_orders() and every cup: Cup {
     @has_kept_safe(cup)
       and (@is_covered(cup)
-        or any later in at..@orders.size { @orders[later] is :slide(moved, _) and moved == cup })
+        or any later in at..@orders.size { @orders[later] is :slide(moved, _, _) and moved == cup })
   }
 }
 
@@ -69,7 +69,7 @@ proof fn obeyed_a_stroke(before: Show, after: Show, at: Int, cup: Cup, stroke: S
   spec (was, slide) = (before.world.slides[Int(cup)], after.world.slides[Int(cup)])
 
   require 0 <= at < before.orders.size,
-    before.orders[at] == :slide(cup, stroke),
+    before.orders[at] is :slide(moved, ordered, _) and moved == cup and ordered == stroke,
     before.is_ready_to_obey(at)
   require identical(after, Show { ..before, world: after.world })
   require after.world.slides[1 - Int(cup)] == before.world.slides[1 - Int(cup)]
