@@ -1,7 +1,7 @@
 # Notes
 
 ## Open questions about the spec
-- **Should "late prediction" say "too late for any motor" when only the strongest was tried?** It does now. Rarely, a weaker motor catches such a ball by luck, because it hadn't gone as far after an earlier, wrong prediction. `run 300 --beats 5 --throw-error 3 --jitter 2000 --beam 20:60 --beam 60:20 --seed 457` catches its first ball, and with `--speed 20000 --accel 500` drops it as a late prediction. The alternative is to say "even for the strongest motor".
+None.
 
 ## Rules that must always hold
 1. A pattern that lands two balls in one cup on the same beat is rejected, and a pattern that can be juggled isn't.
@@ -13,6 +13,9 @@
 7. The same options and seed always give the same performance.
 8. A drop is blamed on a slow motor only if the strongest motor would have caught that ball, so a machine that has the strongest motor never gets that cause.
 9. Working out a drop's cause changes no throw, catch or drop.
+10. No weaker motor than the one that `tune` names passes with any setting that it searched.
+11. Running the setting that `tune` chose by hand gives the very shows that it counted.
+12. With the setting that `tune` chose, no ball can rise above the ceiling, whatever the seed.
 
 ## Other rules
 - A throw's number is siteswap's: a 3 lands on the third beat after its own, and is thrown again later in that beat. So it's aloft for 3 beats less the time that it spends in the cup.
@@ -43,4 +46,9 @@
 - With no `--beam`, there are four: a cross for the pattern's highest throw, and one for its lowest that rises 140 mm or more.
 - `compare` tries the weakest motor that can follow the plan, 1.25, 1.5, 2 and 3 times that, and `--accel`. It leaves out any that can't follow the plan, which near a limit may be stronger than one that can.
 - Causes that tie in `compare` come in the order of README.md's table, so "late prediction" follows "slow motor".
+- A late prediction's line says "too late even for the strongest motor". Rarely, a weaker one catches that ball by luck, because it hadn't gone as far after an earlier, wrong prediction.
+- `tune` needs enough `--beats` to reach the last beat on which a throw written in the pattern is due. A ball that's kicked too hard can still be in the air when so short a show ends.
+- Without `--carry`, `tune` refuses a `--width` only if it's too small for a carry of 0.
+- `tune`'s Watch line always gives the beat, dwell, carry and motor. It goes on with each other option of `watch` that isn't at its default, in its help's order.
+- After the largest seed, the seeds of `compare` and `tune` go on from 0.
 - In a pipe or a file, `watch` prints its frames one after another, without waiting.
