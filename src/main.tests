@@ -288,9 +288,9 @@ test "with the strongest motor and low beams, the predictions are late" with sce
     Pattern 3: 3 balls, 320 ms a beat, slides of 20000 mm/s and 500 m/s²
     Kicks off by up to 3.0%, beams at 20:60 60:20 mm
 
-       1.273 s  ball 2, the 3 on beat 2: DROPPED, late prediction. It came down at -252 mm, and was expected at -248 mm after 4 sightings, but too late for any motor to get the left cup there.
-       2.559 s  ball 3, the 3 on beat 6: DROPPED, late prediction. It came down at -332 mm, and was expected at -338 mm after 4 sightings, but too late for any motor to get the left cup there.
-       6.718 s  ball 1, the 3 on beat 19: DROPPED, late prediction. It came down at 252 mm, and was expected at 246 mm after 4 sightings, but too late for any motor to get the right cup there.
+       1.273 s  ball 2, the 3 on beat 2: DROPPED, late prediction. It came down at -252 mm, and was expected at -248 mm after 4 sightings, but too late even for the strongest motor to get the left cup there.
+       2.559 s  ball 3, the 3 on beat 6: DROPPED, late prediction. It came down at -332 mm, and was expected at -338 mm after 4 sightings, but too late even for the strongest motor to get the left cup there.
+       6.718 s  ball 1, the 3 on beat 19: DROPPED, late prediction. It came down at 252 mm, and was expected at 246 mm after 4 sightings, but too late even for the strongest motor to get the right cup there.
 
     Lasted    21 beats, 6.718 s
     Throws    10
@@ -313,8 +313,8 @@ test "a weaker motor is blamed for just the drops that the strongest would have 
     Kicks off by up to 3.0%, beams at 20:60 60:20 mm
 
        0.964 s  ball 1, the 3 on beat 1: DROPPED, slow motor. It came down at 317 mm, and was expected at 325 mm after 4 sightings, but the right cup had only got to 296 mm.
-       1.273 s  ball 2, the 3 on beat 2: DROPPED, late prediction. It came down at -252 mm, and was expected at -248 mm after 4 sightings, but too late for any motor to get the left cup there.
-       3.519 s  ball 3, the 3 on beat 9: DROPPED, late prediction. It came down at 267 mm, and was expected at 262 mm after 4 sightings, but too late for any motor to get the right cup there.
+       1.273 s  ball 2, the 3 on beat 2: DROPPED, late prediction. It came down at -252 mm, and was expected at -248 mm after 4 sightings, but too late even for the strongest motor to get the left cup there.
+       3.519 s  ball 3, the 3 on beat 9: DROPPED, late prediction. It came down at 267 mm, and was expected at 262 mm after 4 sightings, but too late even for the strongest motor to get the right cup there.
 
     Lasted    11 beats, 3.519 s
     Throws    5
@@ -358,7 +358,7 @@ test "each drop is judged from its own cup's last kick" with scenarios {
     Pattern 3: 3 balls, 320 ms a beat, slides of 2000 mm/s and 20 m/s²
     Kicks off by up to 3.0%, beams at 100:200 200:100 20:20 mm
 
-       2.239 s  ball 2, the 3 on beat 5: DROPPED, late prediction. It came down at 267 mm, and was expected at 276 mm after 4 sightings, but too late for any motor to get the right cup there.
+       2.239 s  ball 2, the 3 on beat 5: DROPPED, late prediction. It came down at 267 mm, and was expected at 276 mm after 4 sightings, but too late even for the strongest motor to get the right cup there.
        9.290 s  ball 3, the 3 on beat 27: DROPPED, slow motor. It came down at 249 mm, and was expected at 251 mm after 5 sightings, but the right cup had only got to 291 mm.
       20.180 s  ball 1, the 3 on beat 61: DROPPED, slow motor. It came down at 331 mm, and was expected at 333 mm after 6 sightings, but the right cup had only got to 351 mm.
 
@@ -382,7 +382,7 @@ test "a ball that comes back to the cup that threw it is judged the same way" wi
     Kicks off by up to 2.0%, beams at 30:90 90:30 mm
 
        1.283 s  ball 1, the 4 on beat 1: DROPPED, slow motor. It came down at -281 mm, and was expected at -272 mm after 4 sightings, but the left cup had only got to -302 mm.
-       1.913 s  ball 2, the 4 on beat 3: DROPPED, late prediction. It came down at -239 mm, and was expected at -234 mm after 4 sightings, but too late for any motor to get the left cup there.
+       1.913 s  ball 2, the 4 on beat 3: DROPPED, late prediction. It came down at -239 mm, and was expected at -234 mm after 4 sightings, but too late even for the strongest motor to get the left cup there.
 
     Lasted    6 beats, 1.913 s
     Throws    2

@@ -112,8 +112,7 @@ fn circumstances(cause: Cause, miss: Miss) -> Text {
     :too_late => "after {cup} had given up on it"
     :cup_full => "while {cup} held another ball"
     :slow_motor => "and was expected at {expectation(miss)}, but {cup} had only got to {mm(miss.cup_position)} mm"
-    :late_prediction =>
-      "and was expected at {expectation(miss)}, but too late for any motor to get {cup} there"
+    :late_prediction => "and was expected at {expectation(miss)}, but too late even for the strongest motor to get {cup} there"
     :unseen | :misjudged => "but was expected at {expectation(miss)}"
     :mixed_up => "but was expected at {expectation(miss)}, at least one of them another ball's"
   }

@@ -44,7 +44,7 @@ test "each cause comes with its evidence" {
     ),
     (
       :late_prediction,
-      "and was expected at 335 mm after 2 sightings, but too late for any motor to get the right cup there",
+      "and was expected at 335 mm after 2 sightings, but too late even for the strongest motor to get the right cup there",
     ),
     (
       :mixed_up,
