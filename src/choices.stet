@@ -1,0 +1,57 @@
+// A machine whose beat, dwell and carry may still be open, and the settings that `tune` tries.
+import cli
+import ./machine { BeatLength, Carry, Diameter, Dwell, KickSpeed, Machine, SlideSpeed, Width }
+import ./motor { Acceleration }
+
+const usual = Machine {}
+
+// These are Machine's options. A Machine can't tell an option that's left out from one that's given
+// its default, and a narrow one would be refused for a carry that nobody asked for.
+pub data Choices {
+  // the length of a beat (by default, each of 200 to 800 in steps of 20)
+  beat: BeatLength? = none,
+  // how much of its beat a ball spends in the cup (by default, each of 30 to 90 in steps of 5)
+  dwell: Dwell? = none,
+  speed: SlideSpeed = usual.speed,    // the top speed of a cup along its rail
+  accel: Acceleration = usual.accel,  // the strongest motor to try
+  kick: KickSpeed = usual.kick,       // the fastest that a cup can kick a ball upward
+  width: Width = usual.width,         // the distance between the two catching points
+  // how far inward a cup carries a ball to throw it (by default, each step of 25 that fits)
+  carry: Carry? = none,
+  cup: Diameter = usual.cup,    // the width of a cup's mouth
+  ball: Diameter = usual.ball,  // the width of a ball
+}
+  where ball < cup, "--ball has to be less than --cup",
+    2 * (carry else 0) + cup + 4 <= width, "--width is too small for --carry and --cup"
+
+pub Choices is cli.Cli {
+  beat as "--beat MS",
+  dwell as "--dwell PERCENT",
+  speed as "--speed MM/S",
+  accel as "--accel M/S2",
+  kick as "--kick MM/S",
+  width as "--width MM",
+  carry as "--carry MM",
+  cup as "--cup MM",
+  ball as "--ball MM"
+}
+
+// A machine for each setting. They all have the strongest motor that's to be tried.
+pub fn Choices.machines(self) -> List<Machine> {
+  Choices { speed, accel, kick, width, cup, ball, .. } = self
+  var machines = List<Machine>()
+  for beat in values(@beat, 200, 800, 20) {
+    for dwell in values(@dwell, 30, 90, 5) {
+      for carry in values(@carry, 0, (width - cup - 4) / 2, 25) {
+        machines.push(Machine { beat, dwell, speed, accel, kick, width, carry, cup, ball })
+      }
+    }
+  }
+
+  machines
+}
+
+fn values(given: Int?, low: Int, high: Int, step: Int) -> List<Int> {
+  if given is some(value) { return [value] }
+  List.filled_by((high - low) / step + 1, index => low + index * step)
+}
