@@ -5,10 +5,17 @@ import ./drops { Cause }
 import ./motor { Acceleration, max_acceleration }
 import ./plan { Plan }
 import ./show { BeatCount, Show }
+import ./units { second }
 
 pub type ShowCount = Int where 1 <= it <= 1_000_000
 
 pub data Series { conditions: Conditions, beats: BeatCount, first_seed: u64, shows: ShowCount }
+
+// Seeds count up, and go on from 0 after the largest.
+fn Series.seed(self, index: Size) -> u64 { @first_seed +% u64(index) }
+
+// As many shows again, on the seeds that follow.
+pub fn Series.next(self) -> Series { Series { ..self, first_seed: @seed(@shows) } }
 
 pub data Record {
   clean_shows: Size = 0,
@@ -27,7 +34,7 @@ pub fn ladder(least: Acceleration) -> List<Acceleration> {
 }
 
 pub fn run(plan: Plan, series: Series) -> Record {
-  seeds = List.filled_by(series.shows, index => series.first_seed +% u64(index))
+  seeds = List.filled_by(series.shows, index => series.seed(index))
   var total = Record {}
   for record in parallel.map(seeds, seed => run_one(plan, series, seed)) {
     total.clean_shows += record.clean_shows
@@ -51,4 +58,31 @@ fn run_one(plan: Plan, series: Series, seed: u64) -> Record {
   }
 
   record
+}
+
+// Whether `run` would find every show clean. This stops soon after the first drop.
+pub fn is_clean(plan: Plan, series: Series) -> Bool {
+  // The batches double in size, since most series that have a drop have it early.
+  var done = 0
+  while done < series.shows {
+    batch = min(done + 1, series.shows - done)
+    if parallel.filled_by(batch, at => has_drop(plan, series, series.seed(done + at))).has(true) {
+      return false
+    }
+
+    done += batch
+  }
+
+  true
+}
+
+fn has_drop(plan: Plan, series: Series, seed: u64) -> Bool {
+  var show = Show(plan, series.conditions, series.beats, seed)
+  while not show.is_over() and show.score.drops.is_empty() {
+    invariant show.is_under_control()
+
+    show.run_until(show.now + second, _ => {})
+  }
+
+  not show.score.drops.is_empty()
 }

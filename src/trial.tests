@@ -1,3 +1,4 @@
+import ./drawn
 import ./machine { Machine }
 import ./pattern
 
@@ -26,4 +27,28 @@ test "a series adds up the shows that its seeds give one at a time" {
     expect record.drops[Int(cause)]
       == scores.sum(score => score.drops.count(drop => drop.cause == cause))
   }
+}
+
+test "on any machine, stopping at the first drop gives the same verdict" (seed: u64) {
+  drawn.Setup { plan, conditions, beats, .. } = drawn.setup(seed)
+  series = Series { conditions, beats, first_seed: seed, shows: 4 }
+  expect is_clean(plan, series) == (run(plan, series).clean_shows == 4)
+}
+
+test "one drop spoils a series, wherever it comes, and one just outside doesn't" {
+  // This motor's first drop is with seed 43.
+  plan = Plan(pattern.parse("3"), Machine { accel: 13 })
+  conditions = Conditions { throw_error: 3 }
+  for shows in 1..=17 {
+    series = Series { conditions, beats: 200, first_seed: u64(43 - shows), shows }
+    expect is_clean(plan, series)
+    expect not is_clean(plan, Series { ..series, shows: shows + 1 })
+    expect not is_clean(plan, series.next())
+  }
+}
+
+test "the next series starts on the seed after the last, even past the largest" {
+  series = Series { conditions: Conditions {}, beats: 200, first_seed: 7, shows: 20 }
+  expect series.next() == Series { ..series, first_seed: 27 }
+  expect Series { ..series, first_seed: u64.max_value() }.next().first_seed == 19
 }
