@@ -7,6 +7,7 @@ limits src/main.stet
   only src/show, src/stage may use src/world.stet
   // These hold a world or lead to one, so the controller can't reach it through them either.
   only src/main, src/report, src/stage, src/trial may use src/show.stet
-  only src/main, src/report may use src/trial.stet
+  only src/main, src/report, src/tuning may use src/trial.stet
+  only src/main, src/report may use src/tuning.stet
   only src/main may use src/report.stet
   only src/main may use src/stage.stet

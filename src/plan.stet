@@ -106,9 +106,13 @@ fn time_to_next_catch(pattern: Pattern, machine: Machine, beat: Beat) -> Micros 
 
 // The weakest motor that could follow the plan, with the rest of the machine as it is. Each is
 // tried in turn, since near a limit, rounding can stop a motor that's stronger than one that works.
-pub fn least_acceleration(pattern: Pattern, machine: Machine) -> Acceleration? {
+pub fn least_acceleration(
+  pattern: Pattern,
+  machine: Machine,
+  strongest: Acceleration = max_acceleration,
+) -> Acceleration? {
   var hardest: Beat? = none
-  for accel in 1..=max_acceleration {
+  for accel in 1..=strongest {
     candidate = Machine { ..machine, accel }
     {
       // Starting with the beat that stopped the last motor saves planning a long pattern each time.
@@ -126,6 +130,10 @@ pub fn least_acceleration(pattern: Pattern, machine: Machine) -> Acceleration? {
 
 // Two planned throws, and the least distance between their balls' middles, to the millimeter below.
 pub data NearMiss { earlier: Beat, later: Beat, distance: Microns }
+
+pub fn NearMiss.is_collision(self, machine: Machine) -> Bool {
+  @distance < machine.ball * millimeter
+}
 
 // Finds the two balls that pass closest in the air. It's none if there's never more than one aloft,
 // or none come within the machine's width of each other.

@@ -59,7 +59,7 @@ fn clearance_line(plan: Plan) -> Text {
   nearest = plan.nearest_miss() else return ""
   balls = "The balls thrown on beats {nearest.earlier + 1} and {nearest.later + 1}"
   gap = nearest.distance - plan.machine.ball * millimeter
-  if gap < 0 {
+  if nearest.is_collision(plan.machine) {
     "\n{balls} collide in the air. Try another --carry or --dwell."
   } else {
     "\n{balls} pass closest, with {mm(gap)} mm to spare."

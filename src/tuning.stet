@@ -1,0 +1,69 @@
+// Finds the beat, dwell and carry that need the weakest motor. A setting is held as a Machine.
+import parallel
+import ./choices { Choices }
+import ./headroom { headroom }
+import ./machine { Machine }
+import ./motor { Acceleration }
+import ./pattern { Pattern }
+import ./plan { Plan, least_acceleration }
+import ./trial { Series }
+
+pub type Ceiling = Int where 200 <= it <= 20_000  // In millimeters above the cups' rims.
+
+pub data Search { pattern: Pattern, choices: Choices, ceiling: Ceiling, series: Series }
+
+// How many settings there are, and how many are left after each reason to leave one out.
+pub data Counts { in_all: Size, low_enough: Size, can_be_followed: Size, with_no_collision: Size }
+
+pub data Findings { counts: Counts, winner: Machine? }
+
+pub fn Search.run(self) -> Findings {
+  all = @choices.machines()
+  low = all.filter(setting => @headroom(setting) <= @ceiling)
+  followed = parallel.map(low, setting => @with_weakest_motor(setting)).filter_map(each => each)
+  clear = parallel.filter(followed, setting => not @has_collision(setting))
+  counts = Counts {
+    in_all: all.size,
+    low_enough: low.size,
+    can_be_followed: followed.size,
+    with_no_collision: clear.size,
+  }
+
+  Findings { counts, winner: @first_to_pass(clear.sorted_by(setting => @rank(setting))) }
+}
+
+pub fn Search.headroom(self, setting: Machine) -> Int {
+  headroom(@pattern, setting, @series.conditions)
+}
+
+// It's none if none of the motors can follow the plan.
+fn Search.with_weakest_motor(self, setting: Machine) -> Machine? {
+  Machine { ..setting, accel: try least_acceleration(@pattern, setting, @choices.accel) }
+}
+
+// The planned flights are the same with every motor that can follow them.
+fn Search.has_collision(self, setting: Machine) -> Bool {
+  plan = Plan(@pattern, setting) catch _ { panic("the setting's own motor works") }
+  plan.nearest_miss() is some(nearest) and nearest.is_collision(setting)
+}
+
+// Of the settings that pass with one motor, the lowest in rank is chosen.
+fn Search.rank(self, setting: Machine) -> (Int, Int, Int, Int) {
+  (@headroom(setting), setting.beat, setting.dwell, setting.carry)
+}
+
+// Each motor is tried in turn with every setting, since a stronger one doesn't always do better.
+fn Search.first_to_pass(self, settings: [Machine]) -> Machine? {
+  for accel in 1..=@choices.accel {
+    if parallel.find_where(settings, setting => @passes(setting, accel)) is some(at) {
+      return Machine { ..settings[at], accel }
+    }
+  }
+
+  none
+}
+
+fn Search.passes(self, setting: Machine, accel: Acceleration) -> Bool {
+  plan = Plan(@pattern, Machine { ..setting, accel }) catch _ { return false }
+  trial.is_clean(plan, @series)
+}
