@@ -3,6 +3,7 @@ import cli
 import io
 import system
 import tasks
+import ./choices { Choices }
 import ./conditions { Conditions }
 import ./machine { Machine }
 import ./motor { max_acceleration }
@@ -12,6 +13,7 @@ import ./report
 import ./show { BeatCount, Show }
 import ./stage
 import ./trial { Series, ShowCount }
+import ./tuning { Ceiling, Search }
 import ./units { millisecond }
 
 // Simulates a juggling machine with two sliding cups and a few light beams. A pattern has a digit
@@ -21,6 +23,8 @@ type Command =
   | run(pattern: Text, Length, Detail, Machine, Conditions)  // juggle it, and explain each drop
   | watch(pattern: Text, Length, Pace, Machine, Conditions)  // juggle it in the terminal
   | compare(pattern: Text, Length, Repeats, Machine, Conditions)  // try motors of several strengths
+  // find the tempo and stroke that need the weakest motor
+  | tune(pattern: Text, Length, Repeats, Choices, Conditions, Room)
 
 data Length {
   beats: BeatCount = 200,  // how many beats to juggle for
@@ -39,6 +43,10 @@ data Repeats {
   shows: ShowCount = 100,  // how many shows each motor gives, with seeds that count up from --seed
 }
 
+data Room {
+  ceiling: Ceiling = 2500,  // how far above the cups' rims the top of a ball may go
+}
+
 type Slowdown = Int where 1 <= it <= 100
 
 Command is cli.Cli
@@ -46,6 +54,7 @@ Length is cli.Cli
 Detail is cli.Cli
 Pace is cli.Cli
 Repeats is cli.Cli
+Room is cli.Cli { ceiling as "--ceiling MM" }
 
 // Why the machine won't juggle, in words for the user.
 data Refusal { message: Text }
@@ -130,31 +139,79 @@ fn compare(rhythm: Pattern, machine: Machine, series: Series) {
   Console.print(report.comparison(weakest, series, records))
 }
 
-fn perform(command: Command) {
+// Returns whether any setting passed.
+fn tune(search: Search) -> Bool {
+  least = search.pattern.beats_to_land()
+  if search.series.beats < least {
+    fail Refusal { message: "it takes --beats {least} for every throw in the pattern to come down" }
+  }
+
+  findings = search.run()
+  Console.print(report.search_text(search, findings.counts))
+  winner = findings.winner else {
+    Console.print("Motor     none found")
+    return false
+  }
+
+  plan = Plan(search.pattern, winner) catch _ { panic("the winner's motor can follow its plan") }
+  Console.print(report.winner_text(search, plan))
+  retest = search.series.next()
+  Console.print(report.retest_line(retest, trial.run(plan, retest)))
+  Console.print("Watch     juggler {watch_arguments(search.pattern, winner, search.series)}")
+  true
+}
+
+// What to type to see a series' first show. The options after --accel are in the help's order.
+fn watch_arguments(rhythm: Pattern, machine: Machine, series: Series) -> Text {
+  Machine { beat, dwell, speed, accel, kick, width, carry, cup, ball } = machine
+  Conditions { throw_error, beam, blind, jitter, miss, delay } = series.conditions
+  [
+    "watch {rhythm} --beat {beat} --dwell {dwell} --carry {carry} --accel {accel}",
+    unless_usual("beats", series.beats, Length {}.beats),
+    unless_usual("seed", series.first_seed, Length {}.seed),
+    unless_usual("speed", speed, Machine {}.speed),
+    unless_usual("kick", kick, Machine {}.kick),
+    unless_usual("width", width, Machine {}.width),
+    unless_usual("cup", cup, Machine {}.cup),
+    unless_usual("ball", ball, Machine {}.ball),
+    unless_usual("throw-error", throw_error, Conditions {}.throw_error),
+    beam.map(ends => " --beam {ends}").join(""),
+    if blind { " --blind" } else { "" },
+    unless_usual("jitter", jitter, Conditions {}.jitter),
+    unless_usual("miss", miss, Conditions {}.miss),
+    unless_usual("delay", delay, Conditions {}.delay),
+  ].join("")
+}
+
+fn unless_usual<T: Equal + Shown>(option: Str, value: T, usual: T) -> Text {
+  if value == usual { "" } else { " --{option} {value}" }
+}
+
+fn series_of(length: Length, repeats: Repeats, conditions: Conditions) -> Series {
+  Series { conditions, beats: length.beats, first_seed: length.seed, shows: repeats.shows }
+}
+
+// Returns the exit code.
+fn perform(command: Command) -> u8 {
   match command {
     :plan(text, machine) => Console.print(report.plan_text(make_plan(read_pattern(text), machine)))
     :run(text, length, detail, machine, conditions) =>
       run(make_plan(read_pattern(text), machine), conditions, length, detail)
     :watch(text, length, pace, machine, conditions) =>
       watch(make_plan(read_pattern(text), machine), conditions, length, pace)
-    :compare(text, length, repeats, machine, conditions) => {
-      series = Series {
-        conditions,
-        beats: length.beats,
-        first_seed: length.seed,
-        shows: repeats.shows,
-      }
-
-      compare(read_pattern(text), machine, series)
+    :compare(text, length, repeats, machine, conditions) =>
+      compare(read_pattern(text), machine, series_of(length, repeats, conditions))
+    :tune(text, length, repeats, choices, conditions, room) => {
+      series = series_of(length, repeats, conditions)
+      search = Search { pattern: read_pattern(text), choices, ceiling: room.ceiling, series }
+      if not tune(search) { return 1 }
     }
   }
+
+  0
 }
 
 fn main() -> u8 {
   command = cli.read<Command>("juggler") catch e { return cli.report(e) }
-  perform(command) catch e {
-    return io.report(1, "juggler: {system.unquoted_line(e.message)}")
-  }
-
-  0
+  perform(command) catch e { io.report(1, "juggler: {system.unquoted_line(e.message)}") }
 }

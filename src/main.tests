@@ -448,3 +448,155 @@ test "a late prediction is named under the picture, and in the list after it" wi
     expect output.contains("ball 2, the 3 on beat 2: DROPPED, late prediction. It came down")
   })
 }
+
+test "tuning a cascade finds a far weaker motor than the default setting needs" with scenarios {
+  expected = """
+    Pattern 3: 3 balls, slides of 2000 mm/s and up to 20 m/s²
+    Kicks off by up to 1.0%, under a ceiling of 2500 mm
+    100 shows of 200 beats for each setting and motor
+
+    Settings  4433 in all, 2871 low enough, 2292 that a motor can follow, 1765 with no collision
+    Motor     3 m/s²
+    Setting   540 ms a beat, dwell of 75%, carry of 125 mm
+    Needs     1866 mm of headroom, kicks of 5958 mm/s
+    Beams     271:1175 1175:271 723:1628 1628:723 mm
+    Retest    100/100 clean from seed 101
+    Watch     juggler watch 3 --beat 540 --dwell 75 --carry 125 --accel 3
+
+    """
+  with_tool(() => {
+    expect run_command("tune 3") == CommandResult { stdout: expected }
+  })
+}
+
+test "a ceiling a millimeter too low rules the best setting out" with scenarios {
+  expected = """
+    Pattern 3: 3 balls, slides of 2000 mm/s and up to 20 m/s²
+    Kicks off by up to 1.0%, under a ceiling of 1865 mm
+    100 shows of 200 beats for each setting and motor
+
+    Settings  4433 in all, 2266 low enough, 1726 that a motor can follow, 1309 with no collision
+    Motor     4 m/s²
+    Setting   420 ms a beat, dwell of 70%, carry of 100 mm
+    Needs     1187 mm of headroom, kicks of 4737 mm/s
+    Beams     171:742 742:171 457:1028 1028:457 mm
+    Retest    100/100 clean from seed 101
+    Watch     juggler watch 3 --beat 420 --dwell 70 --carry 100 --accel 4
+
+    """
+  with_tool(() => {
+    expect run_command("tune 3 --ceiling 1865") == CommandResult { stdout: expected }
+  })
+}
+
+test "a drop in the retest is reported, and doesn't change the answer" with scenarios {
+  expected = """
+    Pattern 4: 4 balls, slides of 2000 mm/s and up to 20 m/s²
+    Kicks off by up to 1.0%, under a ceiling of 2500 mm
+    10 shows of 200 beats for each setting and motor
+
+    Settings  4433 in all, 1628 low enough, 988 that a motor can follow, 567 with no collision
+    Motor     8 m/s²
+    Setting   420 ms a beat, dwell of 90%, carry of 175 mm
+    Needs     2140 mm of headroom, kicks of 6385 mm/s
+    Beams     311:1350 1350:311 831:1870 1870:831 mm
+    Retest    9/10 clean from seed 11, first drop with seed 12
+    Watch     juggler watch 4 --beat 420 --dwell 90 --carry 175 --accel 8
+
+    """
+  with_tool(() => {
+    expect run_command("tune 4 --shows 10") == CommandResult { stdout: expected }
+  })
+}
+
+test "tune says so if nothing passes" with scenarios {
+  expected = """
+    Pattern 441: 3 balls, slides of 2000 mm/s and up to 20 m/s²
+    Kicks off by up to 1.0%, under a ceiling of 2500 mm
+    100 shows of 200 beats for each setting and motor
+
+    Settings  4433 in all, 1628 low enough, 0 that a motor can follow, 0 with no collision
+    Motor     none found
+
+    """
+  with_tool(() => {
+    expect run_command("tune 441") == CommandResult { exit_code: 1, stdout: expected }
+  })
+}
+
+test "a beat that's given is fixed even at its default, and a narrow machine has fewer carries"
+    with scenarios {
+  expected = """
+    Pattern 3: 3 balls, slides of 2000 mm/s and up to 20 m/s²
+    Kicks off by up to 1.0%, under a ceiling of 2500 mm
+    20 shows of 100 beats for each setting and motor
+
+    Settings  91 in all, 91 low enough, 81 that a motor can follow, 55 with no collision
+    Motor     5 m/s²
+    Setting   320 ms a beat, dwell of 80%, carry of 75 mm
+    Needs     640 mm of headroom, kicks of 3452 mm/s
+    Beams     91:394 394:91 242:546 546:242 mm
+    Retest    20/20 clean from seed 27
+    Watch     juggler watch 3 --beat 320 --dwell 80 --carry 75 --accel 5 --beats 100 --seed 7 --width 400
+
+    """
+  with_tool(() => {
+    expect run_command("tune 3 --beat 320 --width 400 --shows 20 --beats 100 --seed 7")
+      == CommandResult { stdout: expected }
+  })
+}
+
+test "tune keeps the user's beams, and a dwell and a carry that aren't on its lists"
+    with scenarios {
+  expected = """
+    Pattern 3: 3 balls, slides of 2000 mm/s and up to 20 m/s²
+    Kicks off by up to 2.0%, under a ceiling of 2500 mm
+    5 shows of 200 beats for each setting and motor
+
+    Settings  31 in all, 21 low enough, 21 that a motor can follow, 21 with no collision
+    Motor     11 m/s²
+    Setting   280 ms a beat, dwell of 72%, carry of 110 mm
+    Needs     540 mm of headroom, kicks of 3131 mm/s
+    Beams     100:400 400:100 mm
+    Retest    5/5 clean from seed 6
+    Watch     juggler watch 3 --beat 280 --dwell 72 --carry 110 --accel 11 --throw-error 2.0 --beam 100:400 --beam 400:100
+
+    """
+  with_tool(() => {
+    expect run_command(
+      "tune 3 --beam 100:400 --beam 400:100 --throw-error 2 --carry 110 --dwell 72 --shows 5"
+    ) == CommandResult { stdout: expected }
+  })
+}
+
+test "tune can do without beams" with scenarios {
+  expected = """
+    Pattern 3: 3 balls, slides of 2000 mm/s and up to 20 m/s²
+    Kicks off by up to 0.5%, under a ceiling of 2500 mm
+    10 shows of 200 beats for each setting and motor
+
+    Settings  143 in all, 143 low enough, 111 that a motor can follow, 85 with no collision
+    Motor     5 m/s²
+    Setting   333 ms a beat, dwell of 65%, carry of 75 mm
+    Needs     779 mm of headroom, kicks of 3838 mm/s
+    Beams     none
+    Retest    10/10 clean from seed 11
+    Watch     juggler watch 3 --beat 333 --dwell 65 --carry 75 --accel 5 --throw-error 0.5 --blind
+
+    """
+  with_tool(() => {
+    expect run_command("tune 3 --blind --beat 333 --throw-error 0.5 --shows 10")
+      == CommandResult { stdout: expected }
+  })
+}
+
+test "tune refuses shows too short for every throw to come down" with scenarios {
+  (text, least) = each(("441", 6), ("144", 7), ("3", 4), ("33", 5), ("40", 5), ("04", 6))
+  options = "{text} --beat 400 --dwell 40 --carry 150 --speed 4000 --accel 100 --throw-error 0"
+  with_tool(() => {
+    expect run_command("tune {text} --beats {least - 1}")
+      == refusal("it takes --beats {least} for every throw in the pattern to come down")
+    result = run_command("tune {options} --beats {least}")
+    expect result.stderr == "" and result.stdout.contains("Settings  1 in all")
+  })
+}

@@ -184,6 +184,13 @@ pub fn Pattern.needs_new_ball(self, beat: Beat) -> Bool {
     and not beat.any_below(earlier => earlier + @throw_on(earlier) == beat)
 }
 
+// How many beats a show has to last for every throw that's written to come down.
+pub fn Pattern.beats_to_land(self) -> Size {
+  var beats = 0
+  for beat, throw in @throws { beats = max(beats, beat + throw + 1) }
+  beats
+}
+
 pub Pattern is Shown {
   fn text(self) -> Text { @throws.map(throw => throw.to_radix(36)).join("") }
 }

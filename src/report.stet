@@ -3,12 +3,14 @@ import unicode
 import ./balls { Airborne }
 import ./conditions { Conditions }
 import ./drops { Cause, Drop, Miss }
+import ./headroom { hardest_kick }
 import ./motor { Acceleration, Stroke }
 import ./pattern { cup_on }
 import ./plan { Plan, least_acceleration }
 import ./show { Outcome, Show }
 import ./strokes
 import ./trial { Record, Series }
+import ./tuning { Counts, Search }
 import ./units { Micros, fine_mm, millimeter, mm, ms, seconds }
 
 fn heading(plan: Plan) -> Text {
@@ -75,9 +77,13 @@ pub fn setting(plan: Plan, conditions: Conditions) -> Text {
 }
 
 fn conditions_text(plan: Plan, conditions: Conditions) -> Text {
-  ends = conditions.beam_ends(plan).map(each => "{each}")
-  beams = if ends.is_empty() { "no beams" } else { "beams at {ends.join(" ")} mm" }
+  beams = if beams_text(plan, conditions) is some(ends) { "beams at {ends}" } else { "no beams" }
   "Kicks off by up to {conditions.throw_error}%, {beams}"
+}
+
+fn beams_text(plan: Plan, conditions: Conditions) -> Text? {
+  ends = conditions.beam_ends(plan).map(each => "{each}")
+  if ends.is_empty() { none } else { "{ends.join(" ")} mm" }
 }
 
 pub fn outcome_line(outcome: Outcome, plan: Plan) -> Text {
@@ -192,4 +198,31 @@ pub fn comparison(plan: Plan, series: Series, records: [(Acceleration, Record)])
     {unicode.format_table(rows, [:right, :right, :right, :right, :right])}
     {verdict}
     """
+}
+
+pub fn search_text(search: Search, counts: Counts) -> Text {
+  Search { pattern: rhythm, choices, ceiling, series } = search
+  """
+    Pattern {rhythm}: {rhythm.ball_count().with_noun("ball")}, slides of {choices.speed} mm/s and up to {choices.accel} m/s²
+    Kicks off by up to {series.conditions.throw_error}%, under a ceiling of {ceiling} mm
+    {series.shows.with_noun("show")} of {series.beats.with_noun("beat")} for each setting and motor
+
+    Settings  {counts.in_all} in all, {counts.low_enough} low enough, {counts.can_be_followed} that a motor can follow, {counts.with_no_collision} with no collision
+    """
+}
+
+pub fn winner_text(search: Search, plan: Plan) -> Text {
+  machine = plan.machine
+  kick = hardest_kick(plan.pattern, machine).ceil_div(millimeter)
+  """
+    Motor     {machine.accel} m/s²
+    Setting   {machine.beat} ms a beat, dwell of {machine.dwell}%, carry of {machine.carry} mm
+    Needs     {search.headroom(machine)} mm of headroom, kicks of {kick} mm/s
+    Beams     {beams_text(plan, search.series.conditions) else "none"}
+    """
+}
+
+pub fn retest_line(series: Series, record: Record) -> Text {
+  drop = if record.first_dropping_seed is some(seed) { ", first drop with seed {seed}" } else { "" }
+  "Retest    {record.clean_shows}/{series.shows} clean from seed {series.first_seed}{drop}"
 }
