@@ -2,6 +2,7 @@
 import random
 import extra/tui
 import server/scenarios { CommandResult, run_command, start_command }
+import ./drawn
 
 fn with_tool(scene: fn()) { scenarios.run(main, autostart: false, scene) }
 
@@ -598,5 +599,78 @@ test "tune refuses shows too short for every throw to come down" with scenarios 
       == refusal("it takes --beats {least} for every throw in the pattern to come down")
     result = run_command("tune {options} --beats {least}")
     expect result.stderr == "" and result.stdout.contains("Settings  1 in all")
+  })
+}
+
+test "on any machine, the Watch line reads back as the very same show" (seed: u64, is_blind: Bool) {
+  drawn.Setup { plan, conditions: seeing, beats, .. } = drawn.setup(seed)
+  conditions = if is_blind { Conditions { ..seeing, beam: [], blind: true } } else { seeing }
+  series = Series { conditions, beats, first_seed: seed, shows: 1 }
+  line = watch_arguments(plan.pattern, plan.machine, series)
+  expect cli.parse<Command>("juggler", line.words().list())
+    == :watch("{plan.pattern}", Length { beats, seed }, Pace {}, plan.machine, conditions)
+}
+
+fn option_names(help: Str) -> List<Text> {
+  help.lines().filter_map(
+    line => line.words().first_where(word => word.starts_with("--")).map(word => "{word}")
+  )
+}
+
+test "the Watch line has its options in the order of watch's help" with scenarios {
+  machine = Machine { speed: 1, kick: 1, width: 601, cup: 81, ball: 41 }
+  beam = [conditions.BeamEnds { left: 20, right: 20 }]
+  unusual = Conditions { throw_error: 0, jitter: 0, miss: 0, delay: 0 }
+  (conditions, unused) = each(
+    (Conditions { ..unusual, beam }, "--blind"),
+    (Conditions { ..unusual, blind: true }, "--beam"),
+  )
+  series = Series { conditions, beats: 9, first_seed: 9, shows: 1 }
+  line = watch_arguments(pattern.parse("3"), machine, series)
+  given = line.words().filter(word => word.starts_with("--")).map(word => "{word}")
+  with_tool(() => {
+    expect given[4..] == option_names(run_command("watch --help").stdout).filter(
+      name => not given[..4].has(name) and name != unused and name != "--slow" and name != "--help"
+    )
+  })
+}
+
+test "running the chosen setting by hand gives the shows that were counted" with scenarios {
+  with_tool(() => {
+    output = run_command("tune 4 --shows 10").stdout
+    (_, some(options)) = output.trim().cut_text("juggler watch ") else panic("no Watch line")
+    dropping = List
+      .filled_by(20, below => below + 1)
+      .filter(seed => run_command("run {options} --seed {seed}").stdout.contains("DROPPED"))
+    expect dropping == [12] and output.contains("9/10 clean from seed 11, first drop with seed 12")
+  })
+}
+
+test "tune takes compare's options, and --ceiling" with scenarios {
+  with_tool(() => {
+    expect option_names(run_command("tune --help").stdout).filter(name => name != "--ceiling")
+      == option_names(run_command("compare --help").stdout)
+    expect run_command("tune 3 --ceiling {each(199, 20_001)}").exit_code == 2
+  })
+}
+
+test "tune refuses bad patterns and options as compare does" with scenarios {
+  arguments = each(
+    "43 --beats 1",
+    "00",
+    "3 --beat 49",
+    "3 --dwell 91",
+    "3 --accel 501",
+    "3 --ball 80",
+    "3 --carry 259",
+    "3 --carry 180 --width 400",
+    "3 --width 200 --cup 197",
+    "3 --beam 200:200 --blind",
+  )
+  with_tool(() => {
+    refused = run_command("compare {arguments}")
+    expect refused.exit_code != 0
+    expect run_command("tune {arguments}")
+      == CommandResult { ..refused, stderr: refused.stderr.replace("compare", "tune") }
   })
 }
