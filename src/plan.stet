@@ -1,6 +1,6 @@
 // Turns a pattern into the motor movements of a performance in which nothing goes wrong, or says
 // why the motors can't make them.
-import ./flight { Flight }
+import ./flight { Flight, gravity }
 import ./machine { Machine }
 import ./motor { Acceleration, Reading, Stroke, max_acceleration }
 import ./pattern { Beat, Pattern, cup_on }
@@ -52,11 +52,18 @@ pub fn Plan.new(pattern: Pattern, machine: Machine) -> Plan {
 
 // The flight that a beat's throw is meant to have.
 pub fn intended_flight(pattern: Pattern, machine: Machine, beat: Beat) -> Flight {
+  claim result.up == kick_for(pattern.throw_on(beat), machine)
+
   landing = beat + pattern.throw_on(beat)
   start = machine.throw_time(beat)
   from = machine.throw_point(cup_on(beat))
   to = machine.catch_point(cup_on(landing))
   Flight { ..flight.between(from, to, machine.catch_time(landing) - start), start }
+}
+
+// The kick that keeps a ball aloft for this many beats, less its time in the cup.
+pub spec fn kick_for(throw: Int, machine: Machine) -> Velocity {
+  gravity * (throw * machine.beat * 1000 - machine.beat * machine.dwell * 10) / 2_000_000
 }
 
 // Rounding can put even a perfect throw's catch this far from the catching point. That covers the

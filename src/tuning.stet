@@ -18,6 +18,8 @@ pub data Counts { in_all: Size, low_enough: Size, can_be_followed: Size, with_no
 pub data Findings { counts: Counts, winner: Machine? }
 
 pub fn Search.run(self) -> Findings {
+  claim if result.winner is some(winner) { @headroom(winner) <= @ceiling }
+
   all = @choices.machines()
   low = all.filter(setting => @headroom(setting) <= @ceiling)
   followed = parallel.map(low, setting => @with_weakest_motor(setting)).filter_map(each => each)
@@ -54,6 +56,26 @@ fn Search.rank(self, setting: Machine) -> (Int, Int, Int, Int) {
 
 // Each motor is tried in turn with every setting, since a stronger one doesn't always do better.
 fn Search.first_to_pass(self, settings: [Machine]) -> Machine? {
+  // The winner is the first setting that passes with its motor.
+  claim if result is some(winner) {
+    winner.accel <= @choices.accel and any at, setting in settings {
+      winner == Machine { ..setting, accel: winner.accel }
+        and (if @passes(setting, winner.accel) returns has_passed { has_passed })
+        and every earlier in settings[..at] {
+          if @passes(earlier, winner.accel) returns has_passed { not has_passed }
+        }
+    }
+  }
+
+  // No weaker motor passes with any setting. If there's no winner, no motor does.
+  claim every accel: Acceleration {
+    every setting in settings {
+      if accel <= @choices.accel and @passes(setting, accel) returns has_passed {
+        if has_passed { result is some(winner) and winner.accel <= accel }
+      }
+    }
+  }
+
   for accel in 1..=@choices.accel {
     if parallel.find_where(settings, setting => @passes(setting, accel)) is some(at) {
       return Machine { ..settings[at], accel }

@@ -92,6 +92,9 @@ pub fn World.feed(edit self, cup: Cup) -> Bool { @balls.feed(cup) }
 pub fn World.kick(edit self, cup: Cup, kick: Velocity, beat: Beat, now: Micros) -> Airborne {
   require 0 < kick <= @machine.top_kick()
 
+  // Whatever the seed, a ball leaves within `--throw-error` of the kick that was ordered.
+  claim 1000 * (result.flight.up - kick).abs() <= kick * @conditions.throw_error.units
+
   release = @slides[Int(cup)].reading_at(now)
   worst = @conditions.worst_kick_error(kick)
   across = release.velocity + draw_error(edit @kick_errors, worst)
