@@ -1,4 +1,6 @@
 // How hard a machine has to kick, and how much room its balls need overhead.
+part proofs/headroom
+
 import ./conditions { Conditions }
 import ./flight { gravity }
 import ./machine { Machine }
@@ -50,19 +52,4 @@ spec fn can_leave_at(up: Velocity, kick: Velocity, conditions: Conditions) -> Bo
 // Nothing is rounded.
 spec fn stays_under(height: Int, up: Velocity, machine: Machine) -> Bool {
   up * up <= 2 * gravity * (height * 1000 - machine.ball * 500)
-}
-
-proof fn a_softer_kick_is_slower(
-  up: Velocity,
-  soft: Velocity,
-  hard: Velocity,
-  conditions: Conditions,
-) {
-  spec fastest = hard + hard * conditions.throw_error.units / 1000
-  claim if 0 <= soft <= hard and can_leave_at(up, soft, conditions) { up * up <= fastest * fastest }
-
-  if 0 <= soft <= hard and can_leave_at(up, soft, conditions) {
-    prove soft * conditions.throw_error.units <= hard * conditions.throw_error.units
-    prove 0 <= up <= fastest
-  }
 }

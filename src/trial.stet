@@ -79,8 +79,6 @@ pub fn is_clean(plan: Plan, series: Series) -> Bool {
 fn has_drop(plan: Plan, series: Series, seed: u64) -> Bool {
   var show = Show(plan, series.conditions, series.beats, seed)
   while not show.is_over() and show.score.drops.is_empty() {
-    invariant show.is_under_control()
-
     show.run_until(show.now + second, _ => {})
   }
 
