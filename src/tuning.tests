@@ -1,5 +1,5 @@
 import random
-import ./conditions { Conditions }
+import ./conditions { BeamEnds, Conditions }
 import ./drawn
 import ./flight { gravity }
 import ./pattern
@@ -92,4 +92,23 @@ test "a motor is tried even if stronger ones can't follow the plan" {
   series = Series { conditions: Conditions { throw_error: 0 }, beats: 20, first_seed: 1, shows: 1 }
   search = Search { pattern: pattern.parse("2"), choices, ceiling: 200, series }
   expect search.run().winner?.accel == 32
+}
+
+test "a motor is tried even if stronger ones drop a ball" {
+  beam = [BeamEnds { left: 20, right: 60 }, BeamEnds { left: 60, right: 20 }]
+  conditions = Conditions { throw_error: 3, jitter: 2000, beam }
+  series = Series { conditions, beats: 5, first_seed: 442, shows: 1 }
+  choices = Choices { beat: 320, dwell: 70, carry: 180, accel: 30 }
+  search = Search { pattern: pattern.parse("300"), choices, ceiling: 2500, series }
+  expect not search.passes(Machine {}, each(14..=30))
+  expect search.run().winner == Machine { accel: 10 }
+}
+
+test "ties in headroom go to the shortest beat, then dwell, then carry" {
+  series = Series { conditions: Conditions {}, beats: 200, first_seed: 1, shows: 1 }
+  search = Search { pattern: pattern.parse("1"), choices: Choices {}, ceiling: 2500, series }
+  best_first = [(800, 90, 0), (100, 10, 200), (200, 54, 100), (200, 55, 0), (200, 55, 25)]
+  settings = best_first.map(((beat, dwell, carry)) => Machine { beat, dwell, carry })
+  expect settings.map(setting => search.headroom(setting)) == [29, 31, 31, 31, 31]
+  expect settings.reversed().sorted_by(setting => search.rank(setting)) == settings
 }
