@@ -77,8 +77,29 @@ fn Search.first_to_pass(self, settings: [Machine]) -> Machine? {
   }
 
   for accel in 1..=@choices.accel {
-    if parallel.find_where(settings, setting => @passes(setting, accel)) is some(at) {
-      return Machine { ..settings[at], accel }
+    if @find_passing(settings, accel) is some(at) { return Machine { ..settings[at], accel } }
+  }
+
+  none
+}
+
+// A setting that passes plays every show, so few should be started after the one that wins.
+// `parallel.find_where` may start hundreds.
+const batch_size = 16
+
+fn Search.find_passing(self, settings: [Machine], accel: Acceleration) -> Size? {
+  claim if result is some(at) {
+    at < settings.size and (if @passes(settings[at], accel) returns has_passed { has_passed })
+  }
+
+  claim every at in 0..(result else settings.size) {
+    if @passes(settings[at], accel) returns has_passed { not has_passed }
+  }
+
+  for start in 0..settings.size by batch_size {
+    batch = settings[start..].first_items(batch_size)
+    if parallel.map(batch, setting => @passes(setting, accel)).find(true) is some(at) {
+      return start + at
     }
   }
 
