@@ -1,6 +1,6 @@
 #!/bin/sh
-# Runs the built program, $PROGRAM, on a long show, a long pattern and the most balls. The time
-# limits are ten times what's needed, so they only catch work that grows as a show goes on.
+# Runs the built program, $PROGRAM, on a long show, a long pattern, the most balls and a wide search.
+# The time limits are ten times what's needed, so they only catch work that grows as a show goes on.
 set -e
 
 expect_text() {
@@ -25,3 +25,11 @@ expect_text '0 held + 35 flying + 0 dropped = 35'
 
 timeout 30 "$PROGRAM" compare 3 --shows 20000 --beats 10 > out
 expect_text '20000/20000'
+
+timeout 60 "$PROGRAM" tune "$(echo "$longest" | tr z 3)" --beat 320 --dwell 70 --beats 130004 --shows 1 > out
+expect_text '1/1 clean from seed 2'
+
+widest='--width 4000 --cup 41 --ball 1 --ceiling 20000 --speed 20000 --accel 500 --kick 50000'
+
+timeout 30 "$PROGRAM" tune 3 $widest --shows 10 --beats 50 > out
+expect_text '32240 in all'

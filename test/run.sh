@@ -27,5 +27,11 @@ expect_text out '0 held + 3 flying + 0 dropped = 3'
 expect_exit 1 "$PROGRAM" plan 43
 expect_text err 'both land in the left cup'
 
+expect_exit 0 "$PROGRAM" tune 3
+expect_text out 'juggler watch 3 --beat 540 --dwell 75 --carry 125 --accel 3'
+
+expect_exit 1 "$PROGRAM" tune 441
+expect_text out 'none found'
+
 expect_exit 0 "$PROGRAM" --help
 expect_text out usage
