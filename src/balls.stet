@@ -16,7 +16,7 @@ pub type Balls {
   left: Ball? = none,
   right: Ball? = none,
   pub readonly flying: List<Airborne> = [],
-  pub readonly dropped: List<Ball> = [],
+  pub readonly dropped: List<Ball> = [],  // In the order that they fell, until they're put back.
 }
   claim @fed <= @total
   claim @fed == occupants(@left) + occupants(@right) + @flying.size + @dropped.size
@@ -91,6 +91,18 @@ pub fn Balls.drop(edit self, thrown_on: Beat) {
   @dropped.push(@flying.remove(@position_of(thrown_on)).ball)
 }
 
+// Moves the ball that fell first to an empty cup.
+pub fn Balls.put_back(edit self, cup: Cup) -> Ball {
+  require @in_cup(cup) is none, not @dropped.is_empty()
+
+  claim @in_cup(cup) == result and old @dropped == [result] + @dropped
+  claim @flying == old @flying
+
+  ball = @dropped.remove(0)
+  if cup is :left { @left = ball } else { @right = ball }
+  ball
+}
+
 pub fn Balls.thrown_on(self, beat: Beat) -> Airborne { @flying[@position_of(beat)] }
 
 fn Balls.position_of(self, beat: Beat) -> Size {
@@ -110,4 +122,18 @@ test "a ball goes from the feeder to a cup, the air, the other cup and the floor
   balls.drop(1)
   expect balls.feed(:right) and not balls.feed(:left)
   expect balls.tally() == Tally { held: 1, flying: 0, dropped: 1 }
+}
+
+test "balls are put back in the order that they fell, and keep their numbers" {
+  var balls = Balls(3)
+  for beat in 0..2 {
+    expect balls.feed(:left)
+    _ = balls.throw(:left, beat, flight.between(0, 0, 1000))
+  }
+
+  balls.drop(1)
+  balls.drop(0)
+  expect balls.put_back(:right) == 1 and balls.in_cup(:right) == 1
+  expect balls.tally() == Tally { held: 2, flying: 0, dropped: 1 }
+  expect balls.put_back(:left) == 0 and balls.in_cup(:left) == 0
 }
