@@ -1,13 +1,13 @@
 // Words and tables for the person at the terminal.
 import unicode
-import ./balls { Airborne }
+import ./balls { Airborne, Ball }
 import ./conditions { Conditions }
 import ./drops { Cause, Drop, Miss }
 import ./headroom { hardest_kick }
 import ./motor { Acceleration, Stroke }
 import ./pattern { cup_on }
 import ./plan { Plan, least_acceleration }
-import ./show { Outcome, Show }
+import ./show { Outcome, PutBack, Show }
 import ./strokes
 import ./trial { Record, Series }
 import ./tuning { Counts, Search }
@@ -93,13 +93,17 @@ pub fn outcome_line(outcome: Outcome, plan: Plan) -> Text {
         + "{mm(caught.off_plan)} mm off plan and {fine_mm(caught.off_center)} mm off center"
     :dropped(drop) =>
       "{throw_text(drop.airborne, drop.time, plan)}: DROPPED, {drop.cause.label}. {evidence(drop)}"
+    :put_back(PutBack { ball, beat, time }) =>
+      "{ball_text(ball, time)} is put back in the {cup_on(beat).name} cup on beat {beat + 1}"
   }
 }
 
 fn throw_text(airborne: Airborne, time: Micros, plan: Plan) -> Text {
   throw = plan.pattern.throw_on(airborne.thrown_on).to_radix(36)
-  "{seconds(time).pad_start(8)} s  ball {airborne.ball + 1}, the {throw} on beat {airborne.thrown_on + 1}"
+  "{ball_text(airborne.ball, time)}, the {throw} on beat {airborne.thrown_on + 1}"
 }
+
+fn ball_text(ball: Ball, time: Micros) -> Text { "{seconds(time).pad_start(8)} s  ball {ball + 1}" }
 
 fn evidence(drop: Drop) -> Text {
   match drop.mishap {

@@ -2,7 +2,7 @@
 // sees both, and all that it passes to the controller is signals and encoder readings.
 part proofs/show
 
-import ./balls { Airborne, Ball }
+import ./balls { Airborne, Ball, Tally }
 import ./conditions { Conditions }
 import ./controller { Controller, feeds }
 import ./drops { Belief, Cause, Drop, Miss, Mishap }
@@ -17,6 +17,9 @@ import ./world { Happening, World, balls_lost }
 
 pub type BeatCount = Int where 1 <= it <= 1_000_000_000
 
+// How many beats' time a dropped ball takes to roll back to the feeder.
+pub type Refill = Int where 1 <= it <= 100_000
+
 // `off_plan` is how far from the catching point the ball came down.
 pub data Catch {
   airborne: Airborne,
@@ -26,7 +29,9 @@ pub data Catch {
   off_center: Microns,
 }
 
-pub type Outcome = caught(Catch) | dropped(Drop)
+pub data PutBack { ball: Ball, beat: Beat, time: Micros }
+
+pub type Outcome = caught(Catch) | dropped(Drop) | put_back(PutBack)
 
 pub data Score {
   throws: Size = 0,
@@ -35,7 +40,9 @@ pub data Score {
   worst_off_plan: Microns = 0,
   worst_off_center: Microns = 0,
   total_off_center: Microns = 0,
+  // A drop is kept only until its ball is put back, so a long show needs no more memory.
   drops: List<Drop> = [],
+  put_back: Size = 0,
 }
 
 // What's remembered about a ball's latest throw, in case it's dropped. `unrushed` is the flight
@@ -46,6 +53,7 @@ pub type Show {
   pub readonly plan: Plan,
   pub readonly world: World,
   pub readonly controller: Controller,
+  pub readonly refill: Refill?,
   pub readonly score: Score = Score {},
   pub readonly now: Micros = 0,
   end: Micros,
@@ -60,7 +68,8 @@ pub type Show {
     if lists_each_drop(old self) { lists_each_drop(self) }
   }
 
-// Whether the score lists just the balls on the floor, in the order that they fell.
+// Whether the score lists just the dropped balls that aren't back in play, in the order that they
+// fell.
 spec fn lists_each_drop(show: Show) -> Bool { listed_balls(show) == show.world.balls.dropped }
 
 spec fn listed_balls(show: Show) -> [Ball] { show.score.drops.map(drop => drop.airborne.ball) }
@@ -70,14 +79,21 @@ pub spec fn Show.is_under_control(self) -> Bool {
   @orders.is_empty() and @now <= @controller.alarm() and every cup: Cup { @is_covered(cup) }
 }
 
-// The show ends with its last beat's throw, or when every ball is on the floor.
-pub fn Show.new(plan: Plan, conditions: Conditions, beats: BeatCount, seed: u64) -> Show {
+// The show ends with its last beat's throw, or with no refill, when every ball is on the floor.
+pub fn Show.new(
+  plan: Plan,
+  conditions: Conditions,
+  beats: BeatCount,
+  seed: u64,
+  refill: Refill? = none,
+) -> Show {
   claim result.plan == plan and lists_each_drop(result) and result.is_under_control()
 
   Show {
     plan,
     world: World(plan, conditions, seed),
     controller: Controller(plan, conditions),
+    refill,
     end: plan.machine.throw_time(beats - 1),
     notes: List.filled(plan.pattern.ball_count(), none),
     stand_ins: [
@@ -87,9 +103,24 @@ pub fn Show.new(plan: Plan, conditions: Conditions, beats: BeatCount, seed: u64)
   }
 }
 
-pub fn Show.is_over(self) -> Bool { @now == @end or @is_floor_full() }
+pub fn Show.is_over(self) -> Bool { @now == @end or @has_lost_every_ball() }
 
-fn Show.is_floor_full(self) -> Bool { @score.drops.size == @world.balls.total }
+fn Show.has_lost_every_ball(self) -> Bool {
+  @score.drops.size == @world.balls.total and @refill is none
+}
+
+// Whether a dropped ball has rolled back to the feeder. That isn't an event on the world's agenda,
+// where it could change the order of others that happen at one moment.
+pub fn Show.is_back(self, drop: Drop) -> Bool {
+  @refill is some(beats) and @now - drop.time >= beats * @plan.machine.beat * units.millisecond
+}
+
+// A ball that's back in the feeder counts as held.
+pub fn Show.tally(self) -> Tally {
+  Tally { held, flying, dropped } = @world.balls.tally()
+  back = @score.drops.count(drop => @is_back(drop))
+  Tally { held: held + back, flying, dropped: dropped - back }
+}
 
 pub fn Show.finish(edit self, observe: fn(Outcome)) {
   proved require @is_under_control()
@@ -105,7 +136,7 @@ pub fn Show.run_until(edit self, time: Micros, observe: fn(Outcome)) {
   claim @is_under_control()
 
   deadline = min(time, @end)
-  while not @is_floor_full() {
+  while not @has_lost_every_ball() {
     // Time never runs past the next alarm, and the strokes are safe until then.
     invariant @is_under_control()
 
@@ -119,6 +150,7 @@ pub fn Show.run_until(edit self, time: Micros, observe: fn(Outcome)) {
       prove every cup: Cup { @has_kept_safe(cup) } by { kept_safe(self, cup) }
       @controller.wake(@world.encoders(alarm), edit @orders)
       @obey(beat)
+      if alarm == @plan.machine.catch_time(beat) and @can_refill(beat) { @put_back(beat, observe) }
     } else {
       @now = deadline
       return
@@ -180,6 +212,26 @@ spec fn is_sensed(happening: Happening, signal: Signal) -> Bool {
     :caught(_, cup, _) => signal == :cup_loaded(cup)
     :missed(_) | :collided(_, _) => false
   }
+}
+
+// Whether the feeder has a ball back, and this beat would otherwise have none to throw. The ball
+// that fell first has been back longest.
+fn Show.can_refill(self, beat: Beat) -> Bool {
+  @score.drops.first() is some(drop)
+    and @is_back(drop)
+    and @plan.pattern.throw_on(beat) > 0
+    and @world.balls.in_cup(cup_on(beat)) is none
+    and not @world.balls.flying.any(airborne => @due_beat(airborne) == beat)
+}
+
+// The feeder does this by itself, since the controller can't know of a drop.
+fn Show.put_back(edit self, beat: Beat, observe: fn(Outcome)) {
+  ball = @world.put_back(cup_on(beat))
+  _ = @score.drops.remove(0)
+  @score.put_back += 1
+  observe(:put_back(PutBack { ball, beat, time: @now }))
+  _ = @signal(:cup_loaded(cup_on(beat)))
+  @obey(beat)
 }
 
 fn Show.signal(edit self, signal: Signal) -> Beat? {
@@ -261,8 +313,12 @@ fn Show.note_on(self, airborne: Airborne) -> ThrowNote {
   @notes[airborne.ball] else panic("every throw is noted")
 }
 
+fn Show.due_beat(self, airborne: Airborne) -> Beat {
+  airborne.thrown_on + @plan.pattern.throw_on(airborne.thrown_on)
+}
+
 fn Show.examine(self, airborne: Airborne) -> Miss {
-  due = airborne.thrown_on + @plan.pattern.throw_on(airborne.thrown_on)
+  due = @due_beat(airborne)
   cup = cup_on(due)
   note = @note_on(airborne)
   is_cup_full = @world.balls.in_cup(cup) is not none

@@ -1,4 +1,3 @@
-import ./balls { Tally }
 import ./drawn { Setup }
 import ./machine { Machine }
 import ./plain_show { PlainShow }
@@ -61,6 +60,7 @@ test "a blind cup drops a ball just when it lands outside the mouth" (seed: u64)
     :caught(caught) =>
       expect (caught.airborne.flight.landing_point().abs() - 300_000).abs() <= 20_010
     :dropped(drop) => expect (drop.airborne.flight.landing_point().abs() - 300_000).abs() > 19_990
+    :put_back(_) => panic("there's no refill")
   })
 }
 
@@ -136,6 +136,7 @@ test "on any machine, perfect kicks are caught where they were planned to be" (s
       :dropped(drop) => expect drop.cause == :collision
         and setup.plan.nearest_miss() is some(nearest)
         and nearest.distance <= setup.plan.machine.ball * 1000
+      :put_back(_) => panic("there's no refill")
     })
   }
 }
@@ -150,6 +151,7 @@ test "every ball is thrown, whatever becomes of the others" (seed: u64) {
     show.finish(outcome => match outcome {
       :caught(caught) => thrown.add(caught.airborne.ball)
       :dropped(drop) => thrown.add(drop.airborne.ball)
+      :put_back(_) => panic("there's no refill")
     })
 
     expect thrown.size == show.plan.pattern.ball_count()
@@ -366,4 +368,54 @@ test "a ball can leave faster than the kick's limit, by no more than its error" 
   })
 
   expect 3_609_000 < fastest <= 3_645_090
+}
+
+// Perfect throws of this pattern collide at 1.314 s. The two balls were due on beats 5 and 7,
+// counting from 0, which begin at 1.6 s and 2.24 s.
+fn colliding(refill: Refill) -> Show {
+  Show(Plan(pattern.parse("423"), Machine {}), perfect, 200, 1, refill)
+}
+
+fn Show.put_backs_until(edit self, time: Micros) -> List<PutBack> {
+  var found = List<PutBack>()
+  @run_until(time, outcome => if outcome is :put_back(put_back) { found.push(put_back) })
+  found
+}
+
+test "a dropped ball counts as held from the microsecond that its time is up" {
+  var show = colliding(6)
+  show.run_until(1_400_000, _ => {})
+  back = show.score.drops[0].time + 6 * 320_000
+  show.run_until(back - 1, _ => {})
+  before = show.tally()
+  show.run_until(back, _ => {})
+  expect before.dropped == 2
+  expect show.tally() == Tally { held: before.held + 2, flying: before.flying, dropped: 0 }
+}
+
+test "balls that fell together are put back in the order of their drops, and thrown" {
+  var show = colliding(6)
+  show.run_until(1_400_000, _ => {})
+  expect show.score.drops.map(drop => drop.airborne.ball) == [2, 1]
+  expect show.put_backs_until(4_160_000) == [
+    PutBack { ball: 2, beat: 11, time: 3_520_000 },
+    PutBack { ball: 1, beat: 13, time: 4_160_000 },
+  ]
+  expect show.world.balls.thrown_on(11).ball == 2 and show.world.balls.in_cup(:right) == 1
+  expect show.score.drops.is_empty() and show.score.put_back == 2
+}
+
+test "a beat whose ball has collided is refilled, though the controller still expects that ball" {
+  var show = colliding(1)
+  expect show.put_backs_until(2_239_999).is_empty()
+  expect show.controller.track_due(7) is not none
+  expect show.put_backs_until(2_240_000) == [PutBack { ball: 2, beat: 7, time: 2_240_000 }]
+}
+
+test "with a refill, a show goes on to its last beat even if every ball is down" {
+  plan = Plan(pattern.parse("3"), Machine {})
+  var show = Show(plan, Conditions { throw_error: 20, blind: true }, 200, 1, 100_000)
+  show.finish(_ => {})
+  expect show.is_over() and show.now == 63_904_000
+  expect show.tally() == Tally { held: 0, flying: 0, dropped: 3 }
 }

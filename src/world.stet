@@ -89,6 +89,8 @@ pub fn World.slide(edit self, cup: Cup, stroke: Stroke, now: Micros) {
 // Returns whether a ball went into the cup.
 pub fn World.feed(edit self, cup: Cup) -> Bool { @balls.feed(cup) }
 
+pub fn World.put_back(edit self, cup: Cup) -> Ball { @balls.put_back(cup) }
+
 pub fn World.kick(edit self, cup: Cup, kick: Velocity, beat: Beat, now: Micros) -> Airborne {
   require 0 < kick <= @machine.top_kick()
 
