@@ -10,7 +10,7 @@ import ./motor { max_acceleration }
 import ./pattern { Pattern }
 import ./plan { Plan, least_acceleration }
 import ./report
-import ./show { BeatCount, Show }
+import ./show { BeatCount, Outcome, Refill, Show }
 import ./stage
 import ./trial { Series, ShowCount }
 import ./tuning { Ceiling, Search }
@@ -20,8 +20,9 @@ import ./units { millisecond }
 // for each beat, which says how many beats that ball stays aloft, as in 3, 441 or 531.
 type Command =
   | plan(pattern: Text, Machine)  // print the motor movements for a pattern
-  | run(pattern: Text, Length, Detail, Machine, Conditions)  // juggle it, and explain each drop
-  | watch(pattern: Text, Length, Pace, Machine, Conditions)  // juggle it in the terminal
+  // juggle it, and explain each drop
+  | run(pattern: Text, Length, Detail, Tray, Machine, Conditions)
+  | watch(pattern: Text, Length, Pace, Tray, Machine, Conditions)  // juggle it in the terminal
   | compare(pattern: Text, Length, Repeats, Machine, Conditions)  // try motors of several strengths
   // find the tempo and stroke that need the weakest motor
   | tune(pattern: Text, Length, Repeats, Choices, Conditions, Room)
@@ -39,6 +40,10 @@ data Pace {
   slow: Slowdown = 1,  // play N times slower than life
 }
 
+data Tray {
+  refill: Refill? = none,  // roll each dropped ball back to the feeder, which takes this many beats
+}
+
 data Repeats {
   shows: ShowCount = 100,  // how many shows each motor gives, with seeds that count up from --seed
 }
@@ -53,6 +58,7 @@ Command is cli.Cli
 Length is cli.Cli
 Detail is cli.Cli
 Pace is cli.Cli
+Tray is cli.Cli { refill as "--refill BEATS" }
 Repeats is cli.Cli
 Room is cli.Cli { ceiling as "--ceiling MM" }
 
@@ -70,11 +76,11 @@ fn make_plan(rhythm: Pattern, machine: Machine) -> Plan {
   }
 }
 
-fn run(plan: Plan, conditions: Conditions, length: Length, detail: Detail) {
+fn run(plan: Plan, conditions: Conditions, length: Length, detail: Detail, tray: Tray) {
   Console.print(report.setting(plan, conditions))
-  var show = Show(plan, conditions, length.beats, length.seed), has_listed = false
+  var show = Show(plan, conditions, length.beats, length.seed, tray.refill), has_listed = false
   show.finish(outcome => {
-    if detail.log or outcome is :dropped(_) {
+    if detail.log or outcome is not :caught(_) {
       Console.print(report.outcome_line(outcome, plan))
       has_listed = true
     }
@@ -88,7 +94,7 @@ const frame_ms = 25
 
 // Each frame is drawn over the last, so nothing has to be undone if the user presses Ctrl-C. In a
 // pipe or a file, the frames follow one another, with no waiting.
-fn watch(plan: Plan, conditions: Conditions, length: Length, pace: Pace) {
+fn watch(plan: Plan, conditions: Conditions, length: Length, pace: Pace, tray: Tray) {
   is_live = Terminal.is_terminal(:output)
   (columns, rows) = match Terminal.size(:output) {
     :ok(width, height) => (min(width - 1, 79), height - 7)
@@ -96,12 +102,15 @@ fn watch(plan: Plan, conditions: Conditions, length: Length, pace: Pace) {
   }
 
   Console.print(report.setting(plan, conditions))
-  var show = Show(plan, conditions, length.beats, length.seed), rewind = ""
+  var show = Show(plan, conditions, length.beats, length.seed, tray.refill), rewind = ""
   start = Clock.monotonic()
-  var frames = 0
+  var frames = 0, listed = List<Outcome>()
   while not show.is_over() {
     frames += 1
-    show.run_until(frames * frame_ms * millisecond / pace.slow, _ => {})
+    show.run_until(frames * frame_ms * millisecond / pace.slow, outcome => {
+      if outcome is not :caught(_) { listed.push(outcome) }
+    })
+
     var lines = stage.draw(show, max(columns, stage.min_columns), max(rows, stage.min_rows))
     lines.push(report.status(show).first_bytes(max(columns, 0)))
     if not is_live {
@@ -117,8 +126,8 @@ fn watch(plan: Plan, conditions: Conditions, length: Length, pace: Pace) {
   }
 
   Console.print("")
-  for drop in show.score.drops { Console.print(report.outcome_line(:dropped(drop), plan)) }
-  if not show.score.drops.is_empty() { Console.print("") }
+  for outcome in listed { Console.print(report.outcome_line(outcome, plan)) }
+  if not listed.is_empty() { Console.print("") }
   Console.print(report.summary(show))
 }
 
@@ -195,10 +204,10 @@ fn series_of(length: Length, repeats: Repeats, conditions: Conditions) -> Series
 fn perform(command: Command) -> u8 {
   match command {
     :plan(text, machine) => Console.print(report.plan_text(make_plan(read_pattern(text), machine)))
-    :run(text, length, detail, machine, conditions) =>
-      run(make_plan(read_pattern(text), machine), conditions, length, detail)
-    :watch(text, length, pace, machine, conditions) =>
-      watch(make_plan(read_pattern(text), machine), conditions, length, pace)
+    :run(text, length, detail, tray, machine, conditions) =>
+      run(make_plan(read_pattern(text), machine), conditions, length, detail, tray)
+    :watch(text, length, pace, tray, machine, conditions) =>
+      watch(make_plan(read_pattern(text), machine), conditions, length, pace, tray)
     :compare(text, length, repeats, machine, conditions) =>
       compare(read_pattern(text), machine, series_of(length, repeats, conditions))
     :tune(text, length, repeats, choices, conditions, room) => {

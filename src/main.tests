@@ -608,7 +608,7 @@ test "on any machine, the Watch line reads back as the very same show" (seed: u6
   series = Series { conditions, beats, first_seed: seed, shows: 1 }
   line = watch_arguments(plan.pattern, plan.machine, series)
   expect cli.parse<Command>("juggler", line.words().list())
-    == :watch("{plan.pattern}", Length { beats, seed }, Pace {}, plan.machine, conditions)
+    == :watch("{plan.pattern}", Length { beats, seed }, Pace {}, Tray {}, plan.machine, conditions)
 }
 
 fn option_names(help: Str) -> List<Text> {
@@ -630,7 +630,9 @@ test "the Watch line has its options in the order of watch's help" with scenario
   given = line.words().filter(word => word.starts_with("--")).map(word => "{word}")
   with_tool(() => {
     expect given[4..] == option_names(run_command("watch --help").stdout).filter(
-      name => not given[..4].has(name) and name != unused and name != "--slow" and name != "--help"
+      name => not given[..4].has(name)
+        and name != unused
+        and name is not "--slow" | "--refill" | "--help"
     )
   })
 }
@@ -672,5 +674,222 @@ test "tune refuses bad patterns and options as compare does" with scenarios {
     expect refused.exit_code != 0
     expect run_command("tune {arguments}")
       == CommandResult { ..refused, stderr: refused.stderr.replace("compare", "tune") }
+  })
+}
+
+test "with a refill, each ball that's put back is listed among the drops" with scenarios {
+  expected = """
+    Pattern 3: 3 balls, 320 ms a beat, slides of 2000 mm/s and 20 m/s²
+    Kicks off by up to 1.0%, no beams
+
+       7.043 s  ball 2, the 3 on beat 20: DROPPED, unseen. It came down at -321 mm, but was expected at -300 mm after 0 sightings.
+       9.920 s  ball 2 is put back in the right cup on beat 32
+      11.518 s  ball 1, the 3 on beat 34: DROPPED, unseen. It came down at -278 mm, but was expected at -300 mm after 0 sightings.
+      13.440 s  ball 1 is put back in the left cup on beat 43
+      13.759 s  ball 2, the 3 on beat 41: DROPPED, unseen. It came down at 323 mm, but was expected at 300 mm after 0 sightings.
+      15.680 s  ball 2 is put back in the right cup on beat 50
+      17.596 s  ball 2, the 3 on beat 53: DROPPED, unseen. It came down at 279 mm, but was expected at 300 mm after 0 sightings.
+
+    Lasted    60 beats, 19.104 s
+    Throws    51
+    Catches   45, and a cup that stood still would have missed 0 of them
+    Accuracy  7.2 mm off the cup's center on average, and 16.6 mm at worst
+    Reach     up to 17 mm from the planned catching point
+    Drops     4 in all, 3 put back
+    Balls     0 held + 2 flying + 1 dropped = 3
+
+    """
+  with_tool(() => {
+    expect run_command("run 3 --blind --beats 60 --refill 6") == CommandResult { stdout: expected }
+  })
+}
+
+test "a ball that's back in the feeder when the show ends counts as held" with scenarios {
+  expected = """
+    Pattern 3: 3 balls, 320 ms a beat, slides of 2000 mm/s and 20 m/s²
+    Kicks off by up to 1.0%, no beams
+
+       7.043 s  ball 2, the 3 on beat 20: DROPPED, unseen. It came down at -321 mm, but was expected at -300 mm after 0 sightings.
+
+    Lasted    31 beats, 9.824 s
+    Throws    28
+    Catches   25, and a cup that stood still would have missed 0 of them
+    Accuracy  6.7 mm off the cup's center on average, and 16.0 mm at worst
+    Reach     up to 16 mm from the planned catching point
+    Drops     1 in all, 0 put back
+    Balls     1 held + 2 flying + 0 dropped = 3
+
+    """
+  with_tool(() => {
+    expect run_command("run 3 --blind --beats 31 --refill 6") == CommandResult { stdout: expected }
+  })
+}
+
+test "balls that collided are put back in the order of their lines" with scenarios {
+  expected = """
+    Pattern 423: 3 balls, 320 ms a beat, slides of 2000 mm/s and 20 m/s²
+    Kicks off by up to 0.0%, beams at 31:137 137:31 546:1229 1229:546 mm
+
+       1.314 s  ball 3, the 3 on beat 3: DROPPED, collision. It hit ball 2 at a height of 631 mm.
+       1.314 s  ball 2, the 4 on beat 4: DROPPED, collision. It hit ball 3 at a height of 631 mm.
+       3.520 s  ball 3 is put back in the right cup on beat 12
+       4.160 s  ball 2 is put back in the right cup on beat 14
+       4.194 s  ball 3, the 3 on beat 12: DROPPED, collision. It hit ball 1 at a height of 631 mm.
+       4.194 s  ball 1, the 4 on beat 13: DROPPED, collision. It hit ball 3 at a height of 631 mm.
+       6.400 s  ball 3 is put back in the left cup on beat 21
+       7.040 s  ball 1 is put back in the left cup on beat 23
+       7.074 s  ball 3, the 3 on beat 21: DROPPED, collision. It hit ball 2 at a height of 631 mm.
+       7.074 s  ball 2, the 4 on beat 22: DROPPED, collision. It hit ball 3 at a height of 631 mm.
+
+    Lasted    24 beats, 7.584 s
+    Throws    15
+    Catches   8, and a cup that stood still would have missed 0 of them
+    Accuracy  0.0 mm off the cup's center on average, and 0.0 mm at worst
+    Reach     up to 0 mm from the planned catching point
+    Drops     6 in all, 4 put back
+    Balls     0 held + 1 flying + 2 dropped = 3
+
+    """
+  with_tool(() => {
+    expect run_command("run 423 --throw-error 0 --beats 24 --refill 6")
+      == CommandResult { stdout: expected }
+  })
+}
+
+test "a show with a refill goes on while every ball is down" with scenarios {
+  expected = """
+    Pattern 3: 3 balls, 320 ms a beat, slides of 2000 mm/s and 20 m/s²
+    Kicks off by up to 3.0%, beams at 20:60 60:20 mm
+
+       0.964 s  ball 1, the 3 on beat 1: DROPPED, slow motor. It came down at 317 mm, and was expected at 325 mm after 4 sightings, but the right cup had only got to 296 mm.
+       1.273 s  ball 2, the 3 on beat 2: DROPPED, late prediction. It came down at -252 mm, and was expected at -248 mm after 4 sightings, but too late even for the strongest motor to get the left cup there.
+       3.519 s  ball 3, the 3 on beat 9: DROPPED, late prediction. It came down at 267 mm, and was expected at 262 mm after 4 sightings, but too late even for the strongest motor to get the right cup there.
+       6.080 s  ball 1 is put back in the right cup on beat 20
+       6.400 s  ball 2 is put back in the left cup on beat 21
+       8.640 s  ball 3 is put back in the right cup on beat 28
+       8.958 s  ball 1, the 3 on beat 26: DROPPED, late prediction. It came down at -346 mm, and was expected at -352 mm after 4 sightings, but too late even for the strongest motor to get the left cup there.
+
+    Lasted    30 beats, 9.504 s
+    Throws    13
+    Catches   7, and a cup that stood still would have missed 3 of them
+    Accuracy  10.8 mm off the cup's center on average, and 18.0 mm at worst
+    Reach     up to 29 mm from the planned catching point
+    Drops     4 in all, 3 put back
+    Balls     0 held + 2 flying + 1 dropped = 3
+
+    """
+  with_tool(() => {
+    expect run_command("run 3 --throw-error 3 --beam 20:60 --beam 60:20 --beats 30 --refill 15")
+      == CommandResult { stdout: expected }
+  })
+}
+
+test "the log lists a ball that's put back, and no ball is put back on a 0" with scenarios {
+  expected = """
+    Pattern 330: 2 balls, 320 ms a beat, slides of 2000 mm/s and 20 m/s²
+    Kicks off by up to 2.0%, no beams
+
+       0.962 s  ball 1, the 3 on beat 1: caught right, 11 mm off plan and 11.3 mm off center
+       1.275 s  ball 2, the 3 on beat 2: DROPPED, unseen. It came down at -268 mm, but was expected at -300 mm after 0 sightings.
+       1.919 s  ball 1, the 3 on beat 4: caught left, 17 mm off plan and 17.0 mm off center
+       2.875 s  ball 1, the 3 on beat 7: caught right, 11 mm off plan and 11.5 mm off center
+       3.200 s  ball 2 is put back in the left cup on beat 11
+       3.839 s  ball 1, the 3 on beat 10: DROPPED, unseen. It came down at -322 mm, but was expected at -300 mm after 0 sightings.
+       4.163 s  ball 2, the 3 on beat 11: caught right, 0 mm off plan and 0.4 mm off center
+       5.113 s  ball 2, the 3 on beat 14: caught left, 14 mm off plan and 14.1 mm off center
+       5.760 s  ball 1 is put back in the left cup on beat 19
+       6.067 s  ball 2, the 3 on beat 17: caught right, 19 mm off plan and 19.4 mm off center
+
+    Lasted    20 beats, 6.304 s
+    Throws    10
+    Catches   6, and a cup that stood still would have missed 0 of them
+    Accuracy  12.3 mm off the cup's center on average, and 19.4 mm at worst
+    Reach     up to 19 mm from the planned catching point
+    Drops     2 in all, 2 put back
+    Balls     0 held + 2 flying + 0 dropped = 2
+
+    """
+  with_tool(() => {
+    expect run_command("run 330 --blind --throw-error 2 --beats 20 --refill 4 --log")
+      == CommandResult { stdout: expected }
+  })
+}
+
+test "the day in README.md" with scenarios {
+  expected = """
+    Pattern 3: 3 balls, 540 ms a beat, slides of 2000 mm/s and 3 m/s²
+    Kicks off by up to 1.0%, beams at 271:1175 1175:271 723:1628 1628:723 mm
+
+    6355.252 s  ball 1, the 3 on beat 11767: DROPPED, slow motor. It came down at 269 mm, and was expected at 269 mm after 6 sightings, but the right cup had only got to 299 mm.
+    6366.600 s  ball 1 is put back in the left cup on beat 11791
+    10021.313 s  ball 1, the 3 on beat 18556: DROPPED, slow motor. It came down at -263 mm, and was expected at -263 mm after 6 sightings, but the left cup had only got to -293 mm.
+    10032.660 s  ball 1 is put back in the right cup on beat 18580
+    11732.588 s  ball 2, the 3 on beat 21725: DROPPED, slow motor. It came down at 275 mm, and was expected at 274 mm after 5 sightings, but the right cup had only got to 300 mm.
+    11743.920 s  ball 2 is put back in the left cup on beat 21749
+    15787.970 s  ball 3, the 3 on beat 29235: DROPPED, slow motor. It came down at 295 mm, and was expected at 295 mm after 6 sightings, but the right cup had only got to 322 mm.
+    15799.320 s  ball 3 is put back in the left cup on beat 29259
+
+    Lasted    53,000 beats, 28619.865 s
+    Throws    52972
+    Catches   52965, and a cup that stood still would have missed 27810 of them
+    Accuracy  0.2 mm off the cup's center on average, and 19.7 mm at worst
+    Reach     up to 76 mm from the planned catching point
+    Drops     4 in all, 4 put back
+    Balls     0 held + 3 flying + 0 dropped = 3
+
+    """
+  with_tool(() => {
+    expect run_command(
+      "run 3 --beat 540 --dwell 75 --carry 125 --accel 3 --beats 53000 --refill 20"
+    ) == CommandResult { stdout: expected }
+  })
+}
+
+test "with a refill, the score counts the drops even if there are none" with scenarios {
+  expected = """
+    Pattern 3: 3 balls, 320 ms a beat, slides of 2000 mm/s and 20 m/s²
+    Kicks off by up to 1.0%, beams at 99:431 431:99 265:597 597:265 mm
+
+    Lasted    200 beats, 63.904 s
+    Throws    200
+    Catches   197, and a cup that stood still would have missed 13 of them
+    Accuracy  0.3 mm off the cup's center on average, and 1.1 mm at worst
+    Reach     up to 25 mm from the planned catching point
+    Drops     0 in all, 0 put back
+    Balls     0 held + 3 flying + 0 dropped = 3
+
+    """
+  with_tool(() => {
+    expect run_command("run 3 --refill 5") == CommandResult { stdout: expected }
+  })
+}
+
+test "a refill takes 1 to 100,000 beats, and only run and watch have one" with scenarios {
+  arguments = each(
+    "run 3 --refill 0",
+    "watch 3 --refill 0",
+    "run 3 --refill 100001",
+    "plan 3 --refill 5",
+    "compare 3 --refill 5",
+    "tune 3 --refill 5",
+  )
+  with_tool(() => {
+    refused = run_command(arguments)
+    expect refused.exit_code == 2 and refused.stdout == "" and refused.stderr.contains("--refill")
+    expect run_command("run 3 --refill 100000").exit_code == 0
+  })
+}
+
+test "watching a show with a refill doesn't change it" with scenarios {
+  with_tool(() => {
+    options = "423 --throw-error 0 --beats 24 --refill 6"
+    (_, some(ending)) = run_command("run {options}").stdout.cut_text("\n\n") else panic("no report")
+    output = run_command("watch {options}").stdout
+    expect output.ends_with(ending)
+
+    // The third ball is in a cup when the two are back, at 3.234 s. Both are in play by 4.160 s.
+    expect output.contains("\n3.225 s, 1 held + 0 flying + 2 dropped = 3, last drop: collision\n")
+    expect output.contains("\n3.250 s, 3 held + 0 flying + 0 dropped = 3, last drop: collision\n")
+    expect output.contains("\n4.175 s, 1 held + 2 flying + 0 dropped = 3, last drop: collision\n")
   })
 }

@@ -135,17 +135,12 @@ fn expectation(miss: Miss) -> Text {
 
 // The line below the picture.
 pub fn status(show: Show) -> Text {
-  latest = if show.score.drops.last() is some(drop) {
-    ", last drop: {drop.cause.label}"
-  } else {
-    ""
-  }
-
+  latest = if show.score.last_cause is some(cause) { ", last drop: {cause.label}" } else { "" }
   "{seconds(show.now)} s, {tally_text(show)}{latest}"
 }
 
 fn tally_text(show: Show) -> Text {
-  tally = show.world.balls.tally()
+  tally = show.tally()
   "{tally.held} held + {tally.flying} flying + {tally.dropped} dropped = {show.world.balls.total}"
 }
 
@@ -163,6 +158,10 @@ pub fn summary(show: Show) -> Text {
       Reach     up to {mm(score.worst_off_plan)} mm from the planned catching point
 
       """)
+  }
+
+  if show.refill is not none {
+    text.add("Drops     {score.drops.size + score.put_back} in all, {score.put_back} put back\n")
   }
 
   text + "Balls     {tally_text(show)}"

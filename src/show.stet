@@ -43,6 +43,7 @@ pub data Score {
   // A drop is kept only until its ball is put back, so a long show needs no more memory.
   drops: List<Drop> = [],
   put_back: Size = 0,
+  last_cause: Cause? = none,
 }
 
 // What's remembered about a ball's latest throw, in case it's dropped. `unrushed` is the flight
@@ -347,6 +348,7 @@ fn Show.record_drop(
 ) {
   drop = Drop { airborne, time: @now, cause, mishap }
   @score.drops.push(drop)
+  @score.last_cause = cause
   observe(:dropped(drop))
 }
 

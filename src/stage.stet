@@ -77,6 +77,7 @@ fn Canvas.draw_balls(edit self, show: Show) {
   }
 
   for drop in show.score.drops {
+    if show.is_back(drop) { continue }
     wanted = @column_of(drop.airborne.flight.position_at(drop.time).x)
     edit floor = @cells[@cells.size - 1]
 

@@ -36,3 +36,12 @@ test "even a wild show stays inside the picture" (wider: Extra, taller: Extra, s
     expect lines[lines.size - 1].replace(" ", "").size == show.score.drops.size
   }
 }
+
+test "a ball is drawn on the floor until it's back in the feeder" {
+  // Ball 2 falls at 7.043 s. It's back at 8.963 s, and isn't put back until 9.920 s.
+  var show = Show(Plan(pattern.parse("3"), Machine {}), Conditions { blind: true }, 60, 1, 6)
+  show.run_until(8_963_000, _ => {})
+  expect draw(show, 41, 10)[9].trim() == "2"
+  show.run_until(8_964_000, _ => {})
+  expect not draw(show, 41, 10).any(line => line.contains("2"))
+}
