@@ -57,6 +57,7 @@ pub fn Diary.add_report(edit self, credited: Beat, report: Report) {
   @throws[credited].reports.push(report)
 }
 
+// A ball that's put back fills its cup as a catch does.
 pub fn Diary.add_catch(edit self, cup: Cup, time: Micros) {
   @catch_times[@cup_beat(cup, time)] = time
 }

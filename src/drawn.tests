@@ -43,9 +43,9 @@ fn draw_plan(edit rng: random.Rng) -> Plan {
   }
 }
 
-pub data Setup { plan: Plan, conditions: Conditions, beats: Int, seed: u64 }
+pub data Setup { plan: Plan, conditions: Conditions, beats: Int, seed: u64, refill: Int? = none }
 
-pub fn setup(seed: u64) -> Setup {
+pub fn setup(seed: u64, has_refill: Bool = false) -> Setup {
   var rng = random.new(seed)
   beam = List.filled_by(rng.below(2) * rng.below(8), _ => BeamEnds {
     left: draw(edit rng, 20, 10_000),
@@ -60,5 +60,12 @@ pub fn setup(seed: u64) -> Setup {
     delay: draw(edit rng, 0, 1000) >> rng.below(8),
   }
 
-  Setup { plan: draw_plan(edit rng), conditions, beats: 60, seed }
+  setup = Setup { plan: draw_plan(edit rng), conditions, beats: 60, seed }
+
+  // A refill that outlasts the show is like any other that does.
+  if has_refill {
+    Setup { ..setup, refill: 1 + (rng.below(64) >> rng.below(7)) }
+  } else {
+    setup
+  }
 }

@@ -1,11 +1,13 @@
 // A plain second version of a show, for show.tests to compare the real one with. It's kept apart
 // from src/show.stet so that one slip can't change both.
+import ./balls { Ball }
 import ./conditions { spread }
 import ./controller { Controller }
 import ./diary { Diary, Report }
 import ./drawn { Setup }
 import ./estimator { Sighting }
-import ./pattern { Beat }
+import ./pattern { Beat, cup_on }
+import ./show { PutBack }
 import ./strokes
 import ./units { Micros }
 import ./wiring { Order, Signal }
@@ -16,6 +18,10 @@ pub type PlainShow {
   pub readonly controller: Controller,
   pub readonly signals: Size = 0,  // How many the controller has had.
   pub readonly diary: Diary,
+  pub readonly put_backs: List<PutBack> = [],
+  pub readonly feeder: List<Ball> = [],          // The balls that have come back, in that order.
+  pub readonly tray: List<(Ball, Micros)> = [],  // Those on their way, and when each arrives.
+  setup: Setup,
   timing_spread: Micros,
 }
 
@@ -24,13 +30,14 @@ pub fn PlainShow.new(setup: Setup) -> PlainShow {
     world: World(setup.plan, setup.conditions, setup.seed),
     controller: Controller(setup.plan, setup.conditions),
     diary: Diary(setup),
+    setup,
     timing_spread: spread(setup.conditions.jitter),
   }
 }
 
 // What happens at the same moment as an alarm comes before it.
 pub fn PlainShow.run_until(edit self, time: Micros) {
-  while @world.balls.tally().dropped < @world.balls.total {
+  while @setup.refill is not none or @world.balls.tally().dropped < @world.balls.total {
     (alarm, beat) = (@controller.next_alarm(), @controller.beat)
     if @world.step(min(alarm, time)) is some((now, happening)) {
       @sense(happening, now)
@@ -38,10 +45,41 @@ pub fn PlainShow.run_until(edit self, time: Micros) {
       var orders = List<Order>()
       @controller.wake(@world.encoders(alarm), edit orders)
       @obey(orders, beat, alarm)
+      if @controller.beat == beat { @refill(beat, alarm) }
     } else {
+      @roll_until(time)
       return
     }
   }
+}
+
+fn PlainShow.start_rolling(edit self, ball: Ball, now: Micros) {
+  if @setup.refill is some(beats) { @tray.push((ball, now + @world.machine.catch_time(beats))) }
+}
+
+fn PlainShow.roll_until(edit self, time: Micros) {
+  for (ball, arrival) in @tray.sorted_by(((_, arrival)) => arrival) {
+    if arrival <= time { @feeder.push(ball) }
+  }
+
+  @tray.retain(((_, arrival)) => arrival > time)
+}
+
+// Called as each beat begins.
+fn PlainShow.refill(edit self, beat: Beat, now: Micros) {
+  @roll_until(now)
+  (rhythm, cup) = (@setup.plan.pattern, cup_on(beat))
+  if rhythm.needs_new_ball(beat) or rhythm.throw_on(beat) == 0 { return }
+  if @world.balls.in_cup(cup) is not none or @feeder.is_empty() { return }
+  for airborne in @world.balls.flying {
+    if rhythm.throw_on(airborne.thrown_on) == beat - airborne.thrown_on { return }
+  }
+
+  ball = @feeder.remove(0)
+  expect @world.put_back(cup) == ball
+  @put_backs.push(PutBack { ball, beat, time: now })
+  @diary.add_catch(cup, now)
+  @signal(:cup_loaded(cup), now)
 }
 
 // The two signals are all that the controller is told. The rest goes in the diary.
@@ -55,8 +93,14 @@ fn PlainShow.sense(edit self, happening: Happening, now: Micros) {
       @diary.add_catch(cup, now)
       @signal(:cup_loaded(cup), now)
     }
-    :missed(airborne) => @diary.add_miss(airborne, now, @world)
-    :collided(earlier, later) => @diary.add_collision(earlier, later, now)
+    :missed(airborne) => {
+      @diary.add_miss(airborne, now, @world)
+      @start_rolling(airborne.ball, now)
+    }
+    :collided(earlier, later) => {
+      @diary.add_collision(earlier, later, now)
+      for airborne in [earlier, later] { @start_rolling(airborne.ball, now) }
+    }
   }
 }
 

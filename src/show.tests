@@ -89,12 +89,14 @@ test "a show stops when its last ball is dropped" {
   expect show.world.balls.tally() == Tally { held: 0, flying: 0, dropped: 3 }
 }
 
-fn Setup.show(self) -> Show { Show(@plan, @conditions, @beats, @seed) }
+fn Setup.show(self) -> Show {
+  Show(@plan, @conditions, @beats, @seed, @refill.map(beats => Refill(beats)))
+}
 
-fn draw_show(seed: u64) -> Show { drawn.setup(seed).show() }
+fn draw_show(seed: u64, has_refill: Bool) -> Show { drawn.setup(seed, has_refill).show() }
 
 test "on any machine, the balls add up, and the cups keep to their rails and limits" (seed: u64) {
-  var show = draw_show(seed), dropped = Set<Int>()
+  var show = draw_show(seed, each(false, true)), dropped = Set<Int>(), put_back = 0
   machine = show.plan.machine
   var before = show.world.encoders(0)
   while not show.is_over() {
@@ -102,13 +104,16 @@ test "on any machine, the balls add up, and the cups keep to their rails and lim
       if outcome is :dropped(drop) {
         expect not dropped.has(drop.airborne.ball)
         dropped.add(drop.airborne.ball)
+      } else if outcome is :put_back(PutBack { ball, .. }) {
+        expect dropped.swap_remove(ball)
+        put_back += 1
       }
     })
 
     tally = show.world.balls.tally()
     expect tally.held + tally.flying + tally.dropped == show.plan.pattern.ball_count()
     expect tally.dropped == dropped.size
-    expect show.score.throws == show.score.catches + tally.flying + tally.dropped
+    expect show.score.throws == show.score.catches + tally.flying + tally.dropped + put_back
 
     after = show.world.encoders(show.now)
     elapsed = after.now - before.now
@@ -175,7 +180,7 @@ fn expect_only_signals(setup: Setup) -> Int {
 }
 
 test "on any machine, the controller learns nothing but its sensors' signals" (seed: u64) {
-  _ = expect_only_signals(drawn.setup(seed))
+  _ = expect_only_signals(drawn.setup(seed, each(false, true)))
 }
 
 test "the controller learns nothing more after a drop" {
@@ -196,7 +201,8 @@ test "the controller learns nothing more after a drop" {
 }
 
 test "a seed gives the same show, however often it's paused" (seed: u64) {
-  var straight = draw_show(seed), paused = draw_show(seed)
+  has_refill = each(false, true)
+  var straight = draw_show(seed, has_refill), paused = draw_show(seed, has_refill)
   straight.finish(_ => {})
   while not paused.is_over() {
     paused.run_until(paused.now + 77_777, _ => {})
@@ -210,17 +216,17 @@ fn checked_drops(setup: Setup) -> List<Drop> {
   var show = setup.show(), plain = PlainShow(setup), reported = List<Drop>()
   show.finish(outcome => if outcome is :dropped(drop) { reported.push(drop) })
   plain.run_until(show.now)
-  expect reported == plain.diary.drops and show.score.drops == reported
+  expect reported == plain.diary.drops and show.score.drops == reported[plain.put_backs.size..]
   reported
 }
 
 test "on any machine, each drop has the cause that a diary of the show gives" (seed: u64) {
-  _ = checked_drops(drawn.setup(seed))
+  _ = checked_drops(drawn.setup(seed, each(false, true)))
 }
 
 // Otherwise a drop that's put down to a slow motor could be the controller's fault.
 test "on any machine, an empty cup is heading for its ball's latest prediction" (seed: u64) {
-  var show = draw_show(seed)
+  var show = draw_show(seed, each(false, true))
   machine = show.plan.machine
   while not show.is_over() {
     show.run_until(show.now + machine.beat * 110, _ => {})
@@ -340,18 +346,19 @@ test "a part that's missing or perfect isn't blamed" {
 }
 
 test "on any machine, the strongest motor is never called slow" (seed: u64) {
+  has_refill = each(false, true)
   for offset in 0..10 {
-    setup = drawn.setup(seed +% u64(offset))
+    setup = drawn.setup(seed +% u64(offset), has_refill)
     machine = Machine { ..setup.plan.machine, speed: 20_000, accel: 500 }
     plan = Plan(setup.plan.pattern, machine) catch _ { continue }
     var show = Setup { ..setup, plan }.show()
-    show.finish(_ => {})
-    for drop in show.score.drops {
+    show.finish(outcome => {
+      :dropped(drop) = outcome else return
       expect drop.cause != :slow_motor
       if drop.mishap is :missed(miss) and not miss.is_cup_full {
         expect miss.strongest_position == miss.cup_position
       }
-    }
+    })
   }
 }
 
@@ -418,4 +425,95 @@ test "with a refill, a show goes on to its last beat even if every ball is down"
   show.finish(_ => {})
   expect show.is_over() and show.now == 63_904_000
   expect show.tally() == Tally { held: 0, flying: 0, dropped: 3 }
+}
+
+// Returns how many balls were put back, having checked each, and the tally at every pause.
+fn expect_plain_refills(setup: Setup) -> Int {
+  var show = setup.show(), plain = PlainShow(setup), put_backs = List<PutBack>()
+  while not show.is_over() {
+    put_backs += show.put_backs_until(show.now + setup.plan.machine.beat * 250)
+    plain.run_until(show.now)
+    expect put_backs == plain.put_backs
+    Tally { held, flying, .. } = plain.world.balls.tally()
+    expect show.tally()
+      == Tally { held: held + plain.feeder.size, flying, dropped: plain.tray.size }
+  }
+
+  expect show.controller.beat == setup.beats and show.score.put_back == put_backs.size
+  put_backs.size
+}
+
+test "on any machine, balls are put back as a plain tray and feeder would do it" (seed: u64) {
+  _ = expect_plain_refills(drawn.setup(seed, has_refill: true))
+}
+
+test "strays don't upset a refill, and no new ball is kept in the feeder by one" (seed: u64) {
+  (text, refill) = (each("51", "24", "204", "2015", "2415"), each(1, 3))
+  hasty = Machine { beat: 200, dwell: 10, carry: 20, speed: 20_000, accel: 500 }
+  plan = Plan(pattern.parse(text), hasty)
+  conditions = Conditions { throw_error: 10 }
+  var put_back = 0
+  for offset in 0..10 {
+    setup = Setup { plan, conditions, beats: 100, seed: seed +% u64(offset), refill }
+    put_back += expect_plain_refills(setup)
+    _ = checked_drops(setup)
+
+    var show = setup.show()
+    show.finish(_ => {})
+    expect show.notes.all(note => note is not none)
+  }
+
+  expect put_back > 0
+}
+
+test "on any machine, a refill changes nothing until a ball is put back" (seed: u64) {
+  setup = drawn.setup(seed, has_refill: true)
+  var with_tray = setup.show(), without = Setup { ..setup, refill: none }.show()
+  var seen = List<Outcome>(), expected = List<Outcome>()
+  with_tray.finish(outcome => seen.push(outcome))
+  without.finish(outcome => expected.push(outcome))
+  first = seen.find_where(outcome => outcome is :put_back(_)) else {
+    expect seen == expected and with_tray.score == without.score
+    return
+  }
+
+  :put_back(PutBack { time, .. }) = seen[first] else panic("that's what was found")
+  expect seen[..first] == expected.filter(outcome => outcome.time() <= time)
+}
+
+fn Outcome.time(self) -> Micros {
+  match self {
+    :caught(caught) => caught.time
+    :dropped(drop) => drop.time
+    :put_back(put_back) => put_back.time
+  }
+}
+
+test "on any machine, no ball is put back early, and the lines are in time order" (seed: u64) {
+  setup = drawn.setup(seed, has_refill: true)
+  wait = (setup.refill else panic("it has a refill")) * setup.plan.machine.beat * 1000
+  var show = setup.show(), fell_at = Map<Ball, Micros>(), times = List<Micros>()
+  show.finish(outcome => {
+    times.push(outcome.time())
+    if outcome is :dropped(drop) { fell_at[drop.airborne.ball] = drop.time }
+    if outcome is :put_back(PutBack { ball, time, .. }) { expect time >= fell_at[ball] + wait }
+  })
+
+  expect times.is_sorted()
+}
+
+test "a ball that's back just as a beat begins is put back on that beat" {
+  // Every beat of a 1 is free once its ball is down, and now and then that's just as one begins.
+  plan = Plan(pattern.parse("1"), strong)
+  var show = Show(plan, Conditions { blind: true, throw_error: 20 }, 300_000, 1, 2)
+  var fell_at = 0, ties = 0
+  show.finish(outcome => {
+    if outcome is :dropped(drop) { fell_at = drop.time }
+    if outcome is :put_back(put_back) {
+      expect put_back.time == (fell_at + 640_000).round_up(320_000)
+      ties += Int(put_back.time == fell_at + 640_000)
+    }
+  })
+
+  expect ties > 0
 }
