@@ -113,11 +113,23 @@ fn Show.has_lost_every_ball(self) -> Bool {
 // Whether a dropped ball has rolled back to the feeder. That isn't an event on the world's agenda,
 // where it could change the order of others that happen at one moment.
 pub fn Show.is_back(self, drop: Drop) -> Bool {
+  claim result == @is_time_up(drop)
+
   @refill is some(beats) and @now - drop.time >= beats * @plan.machine.beat * units.millisecond
+}
+
+spec fn Show.is_time_up(self, drop: Drop) -> Bool {
+  beats = @refill else return false
+  drop.time + @plan.machine.catch_time(beats) <= @now
 }
 
 // A ball that's back in the feeder counts as held.
 pub fn Show.tally(self) -> Tally {
+  claim result.held + result.flying + result.dropped == @plan.pattern.ball_count()
+  claim if lists_each_drop(self) {
+    result.dropped == @score.drops.count(drop => not @is_time_up(drop))
+  }
+
   Tally { held, flying, dropped } = @world.balls.tally()
   back = @score.drops.count(drop => @is_back(drop))
   Tally { held: held + back, flying, dropped: dropped - back }
@@ -135,6 +147,9 @@ pub fn Show.run_until(edit self, time: Micros, observe: fn(Outcome)) {
 
   claim every cup: Cup { @world.is_on_rail_until(cup, @now) } by { has_kept_to_rail(self, cup) }
   claim @is_under_control()
+
+  // No ball returns to play except by the method that has to wait for it.
+  claim never uses balls.Balls.put_back except [Show.put_back]
 
   deadline = min(time, @end)
   while not @has_lost_every_ball() {
@@ -227,6 +242,23 @@ fn Show.can_refill(self, beat: Beat) -> Bool {
 
 // The feeder does this by itself, since the controller can't know of a drop.
 fn Show.put_back(edit self, beat: Beat, observe: fn(Outcome)) {
+  proved require @is_under_control()
+
+  // No ball is put back before its time is up.
+  proved require @score.drops.first() is some(drop) and @is_time_up(drop)
+
+  // That drop's ball is the one that goes into the cup, and no other leaves the list.
+  claim @score.drops == (old @score.drops)[1..]
+  claim @world.balls.dropped == (old @world.balls.dropped)[1..]
+  claim if lists_each_drop(old self) { lists_each_drop(self) }
+
+  // The controller hears only the cup's switch.
+  claim before Controller.hear(_, signal, _, _) { signal == :cup_loaded(cup_on(beat)) }
+  claim Controller.wake never called
+
+  claim @is_under_control()
+
+  prove every cup: Cup { @has_kept_safe(cup) } by { kept_safe(self, cup) }
   ball = @world.put_back(cup_on(beat))
   _ = @score.drops.remove(0)
   @score.put_back += 1
