@@ -10,6 +10,13 @@ expect_text() {
 timeout 30 "$PROGRAM" run 3 --beats 2000000 > out
 expect_text 'Catches   1999997,'
 
+# Over a million drops, and then the longest wait for each.
+timeout 30 "$PROGRAM" run 3 --blind --throw-error 20 --refill 1 --beats 2000000 | tail -n 8 > out
+expect_text 'Drops     1148745 in all, 1148744 put back'
+
+timeout 30 "$PROGRAM" run 3 --blind --throw-error 20 --refill 100000 --beats 2000000 > out
+expect_text 'Drops     60 in all, 57 put back'
+
 # This is about the longest argument that Linux allows.
 longest=$(head -c 130001 /dev/zero | tr '\0' z)
 tower='--beat 200 --speed 20000 --accel 500 --kick 40000 --width 4000 --carry 1500 --ball 1 --cup 200'
@@ -22,6 +29,9 @@ expect_text '0 held + 35 flying + 0 dropped = 35'
 
 timeout 30 "$PROGRAM" watch "$longest" $tower --throw-error 0 --beats 50 > out
 expect_text '0 held + 35 flying + 0 dropped = 35'
+
+timeout 30 "$PROGRAM" watch "$longest" $tower --refill 1 --beats 500 > out
+expect_text 'is put back in the'
 
 timeout 30 "$PROGRAM" compare 3 --shows 20000 --beats 10 > out
 expect_text '20000/20000'
