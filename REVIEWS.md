@@ -28,3 +28,24 @@ One small bug was found. Nothing panicked, and no ball went missing from the tal
    - `compare 20 --beat 400 --carry 0 --width 200 --cup 190 --ball 10 --throw-error 20` calls 50 of 100 shows clean at 20 m/s². But all 100 together make just 268 catches, where one whole show has 99.
 2. **Should `compare` refuse shows that are too short for the throws to come down, as `tune` does?** `compare 3 --beats 1 --blind --throw-error 20` makes no catch, and still names 10 m/s² as a motor that never dropped a ball. Likewise it never plays the end of a pattern that's longer than `--beats`.
 3. **Can the real feeder see a drop?** This is the open question in NOTES.md. On beat 18 of the show in bug 1, the feeder fills a beat whose ball fell 0.1 s before, which no sensor reported. An exhibit that couldn't do that would leave more beats empty than the simulated day does.
+
+## 2027-01-09, a second review, at d82a577
+
+No new bug was found. This looked where the review above didn't. The code hasn't changed since, so that one's bug and questions still stand.
+
+### Tried
+- **Drops' causes.** A scratch copy of the program also printed each kick, stroke and beam report, and its usual output matched the real one's. From those, a floating-point script worked out every catch, collision, cause and score by itself, for about 55,000 drawn shows with 628,000 drops, of all eleven causes. It agreed, except for a few calls that were within 0.15 mm of going the other way. It took the controller's predictions as given.
+- **`plan`.** About 22,000 drawn plans: each printed stroke, kick, height and nearest miss was worked out separately. Unless its balls collide, each was run for 1,000 beats with perfect throws and the motor that "would be enough". Only one dropped a ball, and it had "0 mm to spare". In about 6,000 refusals, "It takes --accel N" worked, and N − 1 didn't.
+- **`tune` finds the weakest.** 150 small searches were redone by trying each setting and motor through `plan` and `run`. The counts, the 52 winners and the 98 "none found" all matched.
+- **`watch`'s picture.** In about 110,000 frames, the balls on the floor matched the tally, and no ball was drawn twice.
+- **The full billion beats,** at the longest beat and refill: once with drops (26 minutes), and once with a cup that never throws (4 minutes). Both scores added up.
+- Oddly written numbers and patterns, an option given twice, a full disk for the output, and an interrupt during `run`, `watch`, `compare` and `tune`.
+
+### For the owner to decide
+1. **Should a drop be called a "late prediction" when the prediction was early, and the cup was busy?** The ticket's rule gives that cause, but README.md's "came too late" and its advice are then wrong. It's rare: 13 of 3,831 late predictions.
+
+       juggler run b --beat 150 --throw-error 15 --speed 20000 --accel 500 --delay 0 --seed 161 --beats 13
+
+   Ball 2's prediction is within 1 mm from 0.477 s on. The ball comes down early, at 1.621 s, just 16 ms after its cup has kicked another, and the line says "late prediction". The delay is already 0, and with higher beams (`--jitter 0 --miss 0 --beam 1500:2800 --beam 2800:1500`) it drops at the same moment, with the same cause.
+2. **Should the kicker count in "the weakest motor"?** NOTES.md says that a kick has no limit on acceleration, so `tune` spares the slides at the kicker's expense. `tune 3` says "Motor 3 m/s²", and raises the kick from the usual 3609 to 5958 mm/s. Over a stroke of 100 mm, say, that takes 177 m/s² rather than 65. The kick's speed is printed, but someone who's pricing motors could miss what it costs.
+3. **Should `tune` be able to search for a clean day?** `--beats` is the only way to ask, and it gives each tempo a different length of time. `tune 3 --beats 53000`, README.md's eight hours, names 8 m/s² at 300 ms a beat, so that winner's shows lasted only 4.4 hours. The search took 7 minutes on three cores and printed nothing meanwhile, as README.md warns, where `--beats 10000` took 5 seconds.
