@@ -893,3 +893,71 @@ test "watching a show with a refill doesn't change it" with scenarios {
     expect output.contains("\n4.175 s, 1 held + 2 flying + 0 dropped = 3, last drop: collision\n")
   })
 }
+
+test "a beat stays empty if its ball has collided, since no sensor says so" with scenarios {
+  expected = """
+    Pattern 423: 3 balls, 320 ms a beat, slides of 2000 mm/s and 20 m/s²
+    Kicks off by up to 0.0%, beams at 31:137 137:31 546:1229 1229:546 mm
+
+       1.314 s  ball 3, the 3 on beat 3: DROPPED, collision. It hit ball 2 at a height of 631 mm.
+       1.314 s  ball 2, the 4 on beat 4: DROPPED, collision. It hit ball 3 at a height of 631 mm.
+       2.560 s  ball 3 is put back in the left cup on beat 9
+       2.880 s  ball 2 is put back in the right cup on beat 10
+       3.234 s  ball 3, the 3 on beat 9: DROPPED, collision. It hit ball 2 at a height of 631 mm.
+       3.234 s  ball 2, the 4 on beat 10: DROPPED, collision. It hit ball 3 at a height of 631 mm.
+
+    Lasted    12 beats, 3.744 s
+    Throws    9
+    Catches   4, and a cup that stood still would have missed 0 of them
+    Accuracy  0.0 mm off the cup's center on average, and 0.0 mm at worst
+    Reach     up to 0 mm from the planned catching point
+    Drops     4 in all, 2 put back
+    Balls     2 held + 1 flying + 0 dropped = 3
+
+    """
+  with_tool(() => {
+    expect run_command("run 423 --refill 1 --beats 12 --throw-error 0 --jitter 0")
+      == CommandResult { stdout: expected }
+  })
+}
+
+test "a beat stays empty if its ball fell just before it began" with scenarios {
+  expected = """
+    Pattern 3: 3 balls, 320 ms a beat, slides of 2000 mm/s and 20 m/s²
+    Kicks off by up to 3.0%, no beams
+
+       0.964 s  ball 1, the 3 on beat 1: caught right, 17 mm off plan and 16.9 mm off center
+       1.273 s  ball 2, the 3 on beat 2: DROPPED, unseen. It came down at -252 mm, but was expected at -300 mm after 0 sightings.
+       1.599 s  ball 3, the 3 on beat 3: DROPPED, unseen. It came down at 325 mm, but was expected at 300 mm after 0 sightings.
+       1.913 s  ball 1, the 3 on beat 4: DROPPED, unseen. It came down at -276 mm, but was expected at -300 mm after 0 sightings.
+       2.240 s  ball 2 is put back in the right cup on beat 8
+       2.560 s  ball 3 is put back in the left cup on beat 9
+       2.880 s  ball 1 is put back in the right cup on beat 10
+       3.199 s  ball 2, the 3 on beat 8: DROPPED, unseen. It came down at -332 mm, but was expected at -300 mm after 0 sightings.
+       3.525 s  ball 3, the 3 on beat 9: caught right, 1 mm off plan and 0.6 mm off center
+       3.829 s  ball 1, the 3 on beat 10: DROPPED, unseen. It came down at -279 mm, but was expected at -300 mm after 0 sightings.
+       4.160 s  ball 2 is put back in the right cup on beat 14
+       4.460 s  ball 3, the 3 on beat 12: caught left, 7 mm off plan and 7.0 mm off center
+       4.800 s  ball 1 is put back in the right cup on beat 16
+
+    Lasted    16 beats, 5.024 s
+    Throws    11
+    Catches   3, and a cup that stood still would have missed 0 of them
+    Accuracy  8.2 mm off the cup's center on average, and 16.9 mm at worst
+    Reach     up to 17 mm from the planned catching point
+    Drops     5 in all, 5 put back
+    Balls     0 held + 3 flying + 0 dropped = 3
+
+    """
+  with_tool(() => {
+    expect run_command("run 3 --blind --throw-error 3 --beats 16 --refill 1 --log")
+      == CommandResult { stdout: expected }
+  })
+}
+
+test "a day's throws leave out the beats whose balls fell unseen" with scenarios {
+  with_tool(() => {
+    expect run_command("run 5 --throw-error 4 --beats 53000 --refill 1").stdout
+      .contains("\nThrows    37747\n")
+  })
+}

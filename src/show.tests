@@ -412,11 +412,10 @@ test "balls that fell together are put back in the order of their drops, and thr
   expect show.score.drops.is_empty() and show.score.put_back == 2
 }
 
-test "a beat whose ball has collided is refilled, though the controller still expects that ball" {
+test "a beat whose ball has collided isn't refilled, but the next one with no ball thrown is" {
   var show = colliding(1)
-  expect show.put_backs_until(2_239_999).is_empty()
-  expect show.controller.track_due(7) is not none
-  expect show.put_backs_until(2_240_000) == [PutBack { ball: 2, beat: 7, time: 2_240_000 }]
+  expect show.put_backs_until(2_559_999).is_empty()
+  expect show.put_backs_until(2_560_000) == [PutBack { ball: 2, beat: 8, time: 2_560_000 }]
 }
 
 test "with a refill, a show goes on to its last beat even if every ball is down" {
