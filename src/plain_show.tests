@@ -7,6 +7,7 @@ import ./diary { Diary, Report }
 import ./drawn { Setup }
 import ./estimator { Sighting }
 import ./pattern { Beat, cup_on }
+import ./plain_feeder { PlainFeeder }
 import ./show { PutBack }
 import ./strokes
 import ./units { Micros }
@@ -19,8 +20,9 @@ pub type PlainShow {
   pub readonly signals: Size = 0,  // How many the controller has had.
   pub readonly diary: Diary,
   pub readonly put_backs: List<PutBack> = [],
-  pub readonly feeder: List<Ball> = [],          // The balls that have come back, in that order.
-  pub readonly tray: List<(Ball, Micros)> = [],  // Those on their way, and when each arrives.
+  pub readonly feeder: PlainFeeder,
+  // The balls on their way back, and when each arrives.
+  pub readonly tray: List<(Ball, Micros)> = [],
   setup: Setup,
   timing_spread: Micros,
 }
@@ -30,6 +32,7 @@ pub fn PlainShow.new(setup: Setup) -> PlainShow {
     world: World(setup.plan, setup.conditions, setup.seed),
     controller: Controller(setup.plan, setup.conditions),
     diary: Diary(setup),
+    feeder: PlainFeeder(setup.plan.pattern),
     setup,
     timing_spread: spread(setup.conditions.jitter),
   }
@@ -59,7 +62,7 @@ fn PlainShow.start_rolling(edit self, ball: Ball, now: Micros) {
 
 fn PlainShow.roll_until(edit self, time: Micros) {
   for (ball, arrival) in @tray.sorted_by(((_, arrival)) => arrival) {
-    if arrival <= time { @feeder.push(ball) }
+    if arrival <= time { @feeder.take_back(ball) }
   }
 
   @tray.retain(((_, arrival)) => arrival > time)
@@ -68,14 +71,8 @@ fn PlainShow.roll_until(edit self, time: Micros) {
 // Called as each beat begins.
 fn PlainShow.refill(edit self, beat: Beat, now: Micros) {
   @roll_until(now)
-  (rhythm, cup) = (@setup.plan.pattern, cup_on(beat))
-  if rhythm.needs_new_ball(beat) or rhythm.throw_on(beat) == 0 { return }
-  if @world.balls.in_cup(cup) is not none or @feeder.is_empty() { return }
-  for airborne in @world.balls.flying {
-    if rhythm.throw_on(airborne.thrown_on) == beat - airborne.thrown_on { return }
-  }
-
-  ball = @feeder.remove(0)
+  ball = @feeder.refill(beat) else return
+  cup = cup_on(beat)
   expect @world.put_back(cup) == ball
   @put_backs.push(PutBack { ball, beat, time: now })
   @diary.add_catch(cup, now)
@@ -108,6 +105,7 @@ fn PlainShow.signal(edit self, signal: Signal, now: Micros, report: Report? = no
   var orders = List<Order>()
   credited = @controller.hear(signal, @world.encoders(now), edit orders)
   @signals += 1
+  if signal is :cup_loaded(cup) { @feeder.hear_switch(cup) }
   if credited is some(beat) and report is some(heard) { @diary.add_report(beat, heard) }
   @obey(orders, @controller.beat, now)
 }
@@ -128,6 +126,7 @@ fn PlainShow.obey(edit self, orders: [Order], beat: Beat, now: Micros) {
       :kick(cup, up) => {
         release = @world.encoders(now).of(cup)
         @diary.add_throw(@world.kick(cup, up, beat, now), release, up)
+        @feeder.hear_throw(beat)
       }
     }
   }

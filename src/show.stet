@@ -230,14 +230,24 @@ spec fn is_sensed(happening: Happening, signal: Signal) -> Bool {
   }
 }
 
-// Whether the feeder has a ball back, and this beat would otherwise have none to throw. The ball
-// that fell first has been back longest.
+// The ball that fell first has been back longest.
+fn Show.has_a_ball_back(self) -> Bool { @score.drops.first() is some(drop) and @is_back(drop) }
+
+// Whether the feeder has a ball back, and this beat would otherwise have none to throw.
 fn Show.can_refill(self, beat: Beat) -> Bool {
-  @score.drops.first() is some(drop)
-    and @is_back(drop)
+  @has_a_ball_back()
     and @plan.pattern.throw_on(beat) > 0
     and @world.balls.in_cup(cup_on(beat)) is none
     and not @world.balls.flying.any(airborne => @due_beat(airborne) == beat)
+}
+
+// The feeder can't see a drop. If two shows' controllers know the same, and their feeders both have
+// a ball back or both don't, they refill the same beats, wherever their other balls really are.
+pub proof fn feeder_cannot_see_the_balls(one: Show, other: Show, beat: Beat) {
+  require one.plan == other.plan, one.controller == other.controller
+  require one.has_a_ball_back() == other.has_a_ball_back()
+
+  claim one.can_refill(beat) == other.can_refill(beat)
 }
 
 // The feeder does this by itself, since the controller can't know of a drop.

@@ -435,7 +435,7 @@ fn expect_plain_refills(setup: Setup) -> Int {
     expect put_backs == plain.put_backs
     Tally { held, flying, .. } = plain.world.balls.tally()
     expect show.tally()
-      == Tally { held: held + plain.feeder.size, flying, dropped: plain.tray.size }
+      == Tally { held: held + plain.feeder.returned.size, flying, dropped: plain.tray.size }
   }
 
   expect show.controller.beat == setup.beats and show.score.put_back == put_backs.size

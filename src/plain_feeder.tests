@@ -1,0 +1,32 @@
+// A plain second version of the feeder. It has no world and no controller to look at, and is told
+// only what a real one could know: the throws, the cups' switches, and which balls have come back.
+import ./balls { Ball }
+import ./pattern { Beat, Cup, Pattern, cup_on }
+
+pub type PlainFeeder {
+  pattern: Pattern,
+  thrown_for: Set<Beat> = Set(),
+  is_loaded: [Bool; 2] = [false, false],   // By cup.
+  pub readonly returned: List<Ball> = [],  // The balls that have come back, in that order.
+}
+
+pub fn PlainFeeder.new(pattern: Pattern) -> PlainFeeder { PlainFeeder { pattern } }
+
+pub fn PlainFeeder.hear_throw(edit self, beat: Beat) {
+  @thrown_for.add(beat + @pattern.throw_on(beat))
+  @is_loaded[Int(cup_on(beat))] = false
+}
+
+pub fn PlainFeeder.hear_switch(edit self, cup: Cup) { @is_loaded[Int(cup)] = true }
+
+pub fn PlainFeeder.take_back(edit self, ball: Ball) { @returned.push(ball) }
+
+// Returns the ball that's put back as this beat begins, if one is.
+pub fn PlainFeeder.refill(edit self, beat: Beat) -> Ball? {
+  if @pattern.needs_new_ball(beat) or not @is_free(beat) or @returned.is_empty() { return none }
+  @returned.remove(0)
+}
+
+fn PlainFeeder.is_free(self, beat: Beat) -> Bool {
+  @pattern.throw_on(beat) > 0 and not @is_loaded[Int(cup_on(beat))] and not @thrown_for.has(beat)
+}
