@@ -961,3 +961,36 @@ test "a day's throws leave out the beats whose balls fell unseen" with scenarios
       .contains("\nThrows    37747\n")
   })
 }
+
+test "a ball that missed its opening beat goes before one that has come back" with scenarios {
+  expected = """
+    Pattern 9: 9 balls, 150 ms a beat, slides of 20000 mm/s and 500 m/s²
+    Kicks off by up to 20.0%, beams at 285:1235 1235:285 760:1710 1710:760 mm
+
+       1.173 s  ball 1, the 9 on beat 1: caught left, 0 mm off plan and 0.3 mm off center
+       1.590 s  ball 2, the 9 on beat 2: DROPPED, out of reach. It came down at 258 mm, beyond the left cup's rail.
+       1.669 s  ball 3, the 9 on beat 3: DROPPED, out of reach. It came down at 1277 mm, beyond the right cup's rail.
+       1.877 s  ball 4, the 9 on beat 4: DROPPED, out of reach. It came down at -624 mm, beyond the left cup's rail.
+       2.104 s  ball 5, the 9 on beat 5: DROPPED, out of reach. It came down at 1256 mm, beyond the right cup's rail.
+       2.124 s  ball 6, the 9 on beat 6: caught left, 7 mm off plan and 0.1 mm off center
+       2.437 s  ball 7, the 9 on beat 7: DROPPED, out of reach. It came down at 910 mm, beyond the right cup's rail.
+       2.446 s  ball 1, the 9 on beat 9: DROPPED, out of reach. It came down at 608 mm, beyond the right cup's rail.
+       2.484 s  ball 8, the 9 on beat 8: DROPPED, out of reach. It came down at -1119 mm, beyond the left cup's rail.
+       2.850 s  ball 2 is put back in the right cup on beat 20
+       3.000 s  ball 3 is put back in the left cup on beat 21
+
+    Lasted    21 beats, 3.105 s
+    Throws    13
+    Catches   2, and a cup that stood still would have missed 0 of them
+    Accuracy  0.2 mm off the cup's center on average, and 0.3 mm at worst
+    Reach     up to 7 mm from the planned catching point
+    Drops     7 in all, 2 put back
+    Balls     5 held + 4 flying + 0 dropped = 9
+
+    """
+  with_tool(() => {
+    expect run_command(
+      "run 9 --beat 150 --cup 200 --speed 20000 --accel 500 --throw-error 20 --seed 108 --refill 1 --beats 21 --log"
+    ) == CommandResult { stdout: expected }
+  })
+}
