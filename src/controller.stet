@@ -26,7 +26,7 @@ pub type Controller {
   beams: List<Beam>,
   pub readonly beat: Beat = 0,  // The beat whose throw is next.
   has_beat_begun: Bool = false,
-  unfed: Size = 0,  // Balls that the pattern has called for, and that are still in the feeder.
+  pub readonly unfed: Size = 0,  // Balls that the pattern has called for, and that are still in the feeder.
   cups: [CupState; 2],
   tracks: List<Track> = [],
 }

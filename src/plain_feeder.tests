@@ -3,8 +3,11 @@
 import ./balls { Ball }
 import ./pattern { Beat, Cup, Pattern, cup_on }
 
+pub type Feed = new_ball | returned(Ball)
+
 pub type PlainFeeder {
   pattern: Pattern,
+  overdue: Size = 0,  // New balls whose opening beats have begun.
   thrown_for: Set<Beat> = Set(),
   is_loaded: [Bool; 2] = [false, false],   // By cup.
   pub readonly returned: List<Ball> = [],  // The balls that have come back, in that order.
@@ -21,10 +24,16 @@ pub fn PlainFeeder.hear_switch(edit self, cup: Cup) { @is_loaded[Int(cup)] = tru
 
 pub fn PlainFeeder.take_back(edit self, ball: Ball) { @returned.push(ball) }
 
-// Returns the ball that's put back as this beat begins, if one is.
-pub fn PlainFeeder.refill(edit self, beat: Beat) -> Ball? {
-  if @pattern.needs_new_ball(beat) or not @is_free(beat) or @returned.is_empty() { return none }
-  @returned.remove(0)
+// Returns what goes into the cup as this beat begins, if anything does.
+pub fn PlainFeeder.begin(edit self, beat: Beat) -> Feed? {
+  if @pattern.needs_new_ball(beat) { @overdue += 1 }
+  if not @is_free(beat) { return none }
+  if @overdue > 0 {
+    @overdue -= 1
+    return :new_ball
+  }
+
+  if @returned.is_empty() { none } else { :returned(@returned.remove(0)) }
 }
 
 fn PlainFeeder.is_free(self, beat: Beat) -> Bool {

@@ -47,8 +47,7 @@ pub fn PlainShow.run_until(edit self, time: Micros) {
     } else if alarm <= time {
       var orders = List<Order>()
       @controller.wake(@world.encoders(alarm), edit orders)
-      @obey(orders, beat, alarm)
-      if @controller.beat == beat { @refill(beat, alarm) }
+      if @controller.beat == beat { @begin(beat, orders, alarm) } else { @obey(orders, beat, alarm) }
     } else {
       @roll_until(time)
       return
@@ -68,11 +67,14 @@ fn PlainShow.roll_until(edit self, time: Micros) {
   @tray.retain(((_, arrival)) => arrival > time)
 }
 
-// Called as each beat begins.
-fn PlainShow.refill(edit self, beat: Beat, now: Micros) {
+// The controller has to order a new ball just when the plain feeder would supply one.
+fn PlainShow.begin(edit self, beat: Beat, orders: [Order], now: Micros) {
   @roll_until(now)
-  ball = @feeder.refill(beat) else return
-  cup = cup_on(beat)
+  (cup, feed) = (cup_on(beat), @feeder.begin(beat))
+  expect orders.has(:feed(cup)) == (feed is some(:new_ball))
+  @obey(orders, beat, now)
+
+  some(:returned(ball)) = feed else return
   expect @world.put_back(cup) == ball
   @put_backs.push(PutBack { ball, beat, time: now })
   @diary.add_catch(cup, now)

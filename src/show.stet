@@ -257,6 +257,9 @@ fn Show.put_back(edit self, beat: Beat, observe: fn(Outcome)) {
   // No ball is put back before its time is up.
   proved require @score.drops.first() is some(drop) and @is_time_up(drop)
 
+  // Nor while one that missed its opening beat is still waiting.
+  proved require @controller.unfed == 0
+
   // That drop's ball is the one that goes into the cup, and no other leaves the list.
   claim @score.drops == (old @score.drops)[1..]
   claim @world.balls.dropped == (old @world.balls.dropped)[1..]

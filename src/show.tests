@@ -465,6 +465,27 @@ test "strays don't upset a refill, and no new ball is kept in the feeder by one"
   expect put_back > 0
 }
 
+// With so many balls and such wild kicks, a stray often takes an opening beat.
+fn crowded_opening(seed: u64) -> Setup {
+  wild = Machine { beat: 50, carry: 0, cup: 500, ball: 20, speed: 20_000, accel: 500, kick: 9000 }
+  plan = Plan(pattern.parse(each("f", "k", "z")), wild)
+  Setup { plan, conditions: Conditions { throw_error: 20 }, beats: 60, seed, refill: 1 }
+}
+
+test "no ball is put back while one that missed its opening beat is waiting" (seed: u64) {
+  setup = crowded_opening(seed)
+  var show = setup.show(), called_for = 0
+  for beat in 0..setup.beats {
+    called_for += Int(setup.plan.pattern.needs_new_ball(beat))
+    if show.put_backs_until(setup.plan.machine.catch_time(beat)).is_empty() { continue }
+    expect show.notes.count(note => note is not none) == called_for
+  }
+}
+
+test "a ball that missed its opening beat is fed when a plain feeder would feed it" (seed: u64) {
+  _ = expect_plain_refills(crowded_opening(seed))
+}
+
 test "on any machine, a refill changes nothing until a ball is put back" (seed: u64) {
   setup = drawn.setup(seed, has_refill: true)
   var with_tray = setup.show(), without = Setup { ..setup, refill: none }.show()
