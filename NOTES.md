@@ -1,7 +1,7 @@
 # Notes
 
 ## Open questions about the spec
-- Can the real feeder tell that a ball has just been dropped? With `--refill` it fills a cup that has "no ball in the air for that beat", and that's taken to mean where the balls really are. So it also fills a beat whose ball has collided, or fell just before the beat began, though the controller still expects that ball. A feeder that went by the controller's belief would wait until that gap in the pattern came round again. Either way rule 3 holds, since the controller only hears the cup's switch.
+None.
 
 ## Rules that must always hold
 1. A pattern that lands two balls in one cup on the same beat is rejected, and a pattern that can be juggled isn't.
@@ -18,6 +18,8 @@
 12. With the setting that `tune` chose, no ball can rise above the ceiling, whatever the seed.
 13. Until a ball is first put back, every throw, catch and drop is as it would be without `--refill`.
 14. No ball is put back before its time is up.
+15. Which beats the feeder fills depends only on what the machine can know: its own throws, its cups' switches, and which balls are in the feeder.
+16. No ball is put back while one that missed its opening beat is still waiting.
 
 ## Other rules
 - A throw's number is siteswap's: a 3 lands on the third beat after its own, and is thrown again later in that beat. So it's aloft for 3 beats less the time that it spends in the cup.
@@ -34,8 +36,8 @@
 - An empty cup heads for the ball that's due on its next beat that isn't a 0. If none is thought to be coming, as after a drop, it waits at its catching point until that beat has passed.
 - Each cup's rail runs from the machine's middle to three quarters of `--width` from it. The beams' posts stand just beyond.
 - A cup that can't make its throw stroke without leaving its rail heads back to its catching point, and kicks on the beat anyway.
-- A feeder puts a ball in the cup on each opening beat that needs one. If a stray is in the cup then, the ball waits for the next throw that has none. Balls still in the feeder count as held.
-- With `--refill`, a ball that hasn't been thrown yet goes before one that has come back, even if a stray made it miss its opening beat. An early beat that gets no new ball can have one put back, like any later beat.
+- A feeder puts a ball in the cup on each opening beat that needs one. If a stray is in the cup then, the ball waits for the next beat that has a throw, an empty cup and no ball thrown for it. Balls still in the feeder count as held.
+- With `--refill`, an early beat that gets no new ball can have one put back, like any later beat.
 - A dropped ball's time is counted from the microsecond of its drop, though its line shows only milliseconds. One that's back just as a beat begins can be put back on that beat.
 - A ball is put back wherever its cup is at that moment, even if the cup is moving.
 - The line under `watch`'s picture goes on naming the last drop's cause after that ball is back.

@@ -26,7 +26,8 @@ pub type Controller {
   beams: List<Beam>,
   pub readonly beat: Beat = 0,  // The beat whose throw is next.
   has_beat_begun: Bool = false,
-  pub readonly unfed: Size = 0,  // Balls that the pattern has called for, and that are still in the feeder.
+  // Balls that the pattern has called for, and that are still in the feeder.
+  pub readonly unfed: Size = 0,
   cups: [CupState; 2],
   tracks: List<Track> = [],
 }
@@ -65,6 +66,11 @@ pub fn Controller.wake(edit self, encoders: Encoders, edit orders: List<Order>) 
 
   claim @alarm() >= encoders.now
 
+  // A new ball that's waiting is fed on the first beat that lacks one.
+  claim if not old @has_beat_begun and @unfed > 0 {
+    orders == [:feed(cup_on(old @beat))] or (orders.is_empty() and not @lacks_a_ball(old @beat))
+  }
+
   (beat, cup) = (@beat, cup_on(@beat))
   if not @has_beat_begun {
     @has_beat_begun = true
@@ -101,6 +107,10 @@ pub fn Controller.hear(
   claim feeds(orders) == feeds(old orders)
   claim @are_safe_from(orders, encoders) and (old orders).is_prefix_of(orders)
   claim @machine == old @machine and @beat == old @beat and @alarm() == (old self).alarm()
+
+  claim every cup: Cup {
+    @is_loaded(cup) == ((old self).is_loaded(cup) or signal == :cup_loaded(cup))
+  }
 
   // An update takes constant time, and a report costs just one. Nothing is ever fitted again.
   claim Estimate.update.calls.size <= 1
@@ -141,8 +151,9 @@ fn Controller.next_turn(self, cup: Cup) -> Beat {
   if cup_on(@beat) == cup { @beat } else { @beat + 1 }
 }
 
-// Whether this beat has a throw, but no ball for it in its cup or on the way.
-fn Controller.lacks_a_ball(self, beat: Beat) -> Bool {
+// Whether the beat that's beginning has a throw and an empty cup, and no ball was thrown for it. A
+// ball that was thrown is still tracked then, whatever has become of it, unless the cup is full.
+pub fn Controller.lacks_a_ball(self, beat: Beat) -> Bool {
   @pattern.throw_on(beat) > 0
     and not @cups[Int(cup_on(beat))].is_loaded
     and @track_due(beat) is none

@@ -47,7 +47,11 @@ pub fn PlainShow.run_until(edit self, time: Micros) {
     } else if alarm <= time {
       var orders = List<Order>()
       @controller.wake(@world.encoders(alarm), edit orders)
-      if @controller.beat == beat { @begin(beat, orders, alarm) } else { @obey(orders, beat, alarm) }
+      if @controller.beat == beat {
+        @begin(beat, orders, alarm)
+      } else {
+        @obey(orders, beat, alarm)
+      }
     } else {
       @roll_until(time)
       return

@@ -233,21 +233,20 @@ spec fn is_sensed(happening: Happening, signal: Signal) -> Bool {
 // The ball that fell first has been back longest.
 fn Show.has_a_ball_back(self) -> Bool { @score.drops.first() is some(drop) and @is_back(drop) }
 
-// Whether the feeder has a ball back, and this beat would otherwise have none to throw.
+// A returned ball needs the same kind of beat as a new one, and the controller has had first pick.
 fn Show.can_refill(self, beat: Beat) -> Bool {
-  @has_a_ball_back()
-    and @plan.pattern.throw_on(beat) > 0
-    and @world.balls.in_cup(cup_on(beat)) is none
-    and not @world.balls.flying.any(airborne => @due_beat(airborne) == beat)
+  @has_a_ball_back() and @controller.lacks_a_ball(beat)
 }
 
 // The feeder can't see a drop. If two shows' controllers know the same, and their feeders both have
 // a ball back or both don't, they refill the same beats, wherever their other balls really are.
 pub proof fn feeder_cannot_see_the_balls(one: Show, other: Show, beat: Beat) {
-  require one.plan == other.plan, one.controller == other.controller
+  require one.controller == other.controller
   require one.has_a_ball_back() == other.has_a_ball_back()
 
-  claim one.can_refill(beat) == other.can_refill(beat)
+  claim if one.can_refill(beat) returns first and other.can_refill(beat) returns second {
+    first == second
+  }
 }
 
 // The feeder does this by itself, since the controller can't know of a drop.
@@ -287,6 +286,9 @@ fn Show.signal(edit self, signal: Signal) -> Beat? {
   claim @has_safe_orders() and (old @orders).is_prefix_of(@orders)
   claim @controller.beat == old @controller.beat
     and @controller.alarm() == (old @controller).alarm()
+  claim every cup: Cup {
+    @controller.is_loaded(cup) == ((old @controller).is_loaded(cup) or signal == :cup_loaded(cup))
+  }
 
   @controller.hear(signal, @world.encoders(@now), edit @orders)
 }
@@ -301,11 +303,16 @@ fn Show.obey(edit self, beat: Beat) {
   }
 
   claim if not feeds(old @orders) { Controller.hear never called }
+  claim if old @orders is [:feed(cup), ..] { @controller.is_loaded(cup) }
   claim @score.drops == old @score.drops and @world.balls.dropped == old @world.balls.dropped
 
   var at = 0
   while at < @orders.size {
     invariant at >= 0 and @is_ready_to_obey(at)
+    invariant if old @orders is [:feed(cup), ..] {
+      if at == 0 { @orders == old @orders } else { @controller.is_loaded(cup) }
+    }
+
     invariant if not feeds(old @orders) {
       @orders == old @orders and @controller == old @controller and Controller.hear never called
     }

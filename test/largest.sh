@@ -10,9 +10,9 @@ expect_text() {
 timeout 30 "$PROGRAM" run 3 --beats 2000000 > out
 expect_text 'Catches   1999997,'
 
-# Over a million drops, and then the longest wait for each.
+# Nearly a million drops, and then the longest wait for each.
 timeout 30 "$PROGRAM" run 3 --blind --throw-error 20 --refill 1 --beats 2000000 | tail -n 8 > out
-expect_text 'Drops     1148745 in all, 1148744 put back'
+expect_text 'Drops     964679 in all, 964677 put back'
 
 timeout 30 "$PROGRAM" run 3 --blind --throw-error 20 --refill 100000 --beats 2000000 > out
 expect_text 'Drops     60 in all, 57 put back'

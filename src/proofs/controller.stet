@@ -48,6 +48,8 @@ spec fn Controller.is_possible(self, encoders: Encoders) -> Bool {
   max(encoders.left.velocity.abs(), encoders.right.velocity.abs()) <= @machine.speed * 1000
 }
 
+pub spec fn Controller.is_loaded(self, cup: Cup) -> Bool { @cups[Int(cup)].is_loaded }
+
 pub spec fn feeds(orders: [Order]) -> Bool {
   any order in orders { order is :feed(_) }
 }
