@@ -77,7 +77,7 @@ spec fn listed_balls(show: Show) -> [Ball] { show.score.drops.map(drop => drop.a
 
 // Whether each cup's stroke keeps it on its rail until the controller next has to steer it.
 pub spec fn Show.is_under_control(self) -> Bool {
-  @orders.is_empty() and @now <= @controller.alarm() and every cup: Cup { @is_covered(cup) }
+  @orders.is_empty() and @now <= @controller.alarm() and every cup: Cup { @has_safe_stroke(cup) }
 }
 
 // The show ends with its last beat's throw, or with no refill, when every ball is on the floor.

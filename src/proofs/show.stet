@@ -4,7 +4,7 @@ part of show
 
 import ../motor { Stroke }
 
-spec fn Show.is_covered(self, cup: Cup) -> Bool {
+spec fn Show.has_safe_stroke(self, cup: Cup) -> Bool {
   (slide, rail, accel) = (@world.slides[Int(cup)], @plan.machine.rail(cup), @plan.machine.accel)
   time = @controller.deadline(cup) - slide.since
   strokes.can_stop_on(rail, slide.start.motion(), accel)
@@ -31,13 +31,13 @@ spec fn Show.has_safe_orders(self) -> Bool {
 spec fn Show.is_ready_to_obey(self, at: Int) -> Bool {
   @now <= @controller.alarm() and @has_safe_orders() and every cup: Cup {
     @has_kept_safe(cup)
-      and (@is_covered(cup)
+      and (@has_safe_stroke(cup)
         or any later in at..@orders.size { @orders[later] is :slide(moved, _, _) and moved == cup })
   }
 }
 
 proof fn kept_safe(show: Show, cup: Cup) {
-  require show.is_covered(cup), show.now <= show.controller.alarm()
+  require show.has_safe_stroke(cup), show.now <= show.controller.alarm()
 
   claim show.has_kept_safe(cup)
 
