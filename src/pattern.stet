@@ -141,6 +141,11 @@ pub spec fn height(pattern: Pattern, beat: Int) -> Int {
   pattern.throws[beat.floor_mod(pattern.throws.size)]
 }
 
+// Whether this cup has only 0s, however often the pattern repeats.
+pub spec fn never_throws(pattern: Pattern, cup: Cup) -> Bool {
+  every beat: Beat { if cup_on(beat) == cup { height(pattern, beat) == 0 } }
+}
+
 // However long the juggling goes on, no two balls come down on the same beat.
 pub proof fn no_two_balls_land_together(pattern: Pattern, first: Beat, second: Beat) {
   require first != second

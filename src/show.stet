@@ -7,7 +7,7 @@ import ./conditions { Conditions }
 import ./controller { Controller, feeds }
 import ./drops { Belief, Cause, Drop, Miss, Mishap }
 import ./flight { Flight }
-import ./pattern { Beat, Cup, cup_on }
+import ./pattern { Beat, Cup, cup_on, never_throws }
 import ./plan { Plan, intended_flight }
 import ./stand_in { StandIn }
 import ./strokes
@@ -65,6 +65,10 @@ pub type Show {
   // Balls proves that those held, flying and dropped add up to this total.
   claim @world.balls.total == @plan.pattern.ball_count()
   claim @world.machine == @plan.machine and @controller.machine == @plan.machine
+  // A cup that never throws never holds a ball.
+  claim every cup: Cup {
+    if never_throws(@plan.pattern, cup) { @world.balls.in_cup(cup) is none }
+  }
   claim every pub method {
     if lists_each_drop(old self) { lists_each_drop(self) }
   }

@@ -345,6 +345,27 @@ test "a part that's missing or perfect isn't blamed" {
   expect causes("423", Machine {}, perfect) == Set.of([Cause.collision])
 }
 
+test "a ball that comes down on a cup that never throws is out of the other's reach" (seed: u64) {
+  (text, idle) = each(("20", Cup.right), ("02", Cup.left), ("40", Cup.right), ("0400", Cup.left))
+  narrow = Machine { beat: 400, carry: 0, width: 200, cup: 190, ball: 10 }
+  plan = Plan(pattern.parse(text), narrow)
+  setup = Setup {
+    plan,
+    conditions: Conditions { throw_error: 20 },
+    beats: 200,
+    seed,
+    refill: each(none, some(2)),
+  }
+
+  var show = setup.show()
+  show.finish(outcome => if outcome is :caught(caught) { expect caught.cup != idle })
+  for drop in checked_drops(setup) {
+    if drop.mishap is :missed(miss) and idle.side * miss.landing_point >= 0 {
+      expect drop.cause is :out_of_reach | :rushed_throw
+    }
+  }
+}
+
 test "on any machine, the strongest motor is never called slow" (seed: u64) {
   has_refill = each(false, true)
   for offset in 0..10 {

@@ -49,6 +49,30 @@ test "a full cup can't catch" {
   expect world.play_out().last() is some((_, :missed(_)))
 }
 
+test "in every short pattern, an empty cup catches a ball just if it ever throws" {
+  strong = Machine { dwell: 40, carry: 0, speed: 20_000, accel: 500, width: 1000 }
+  for length in 1..=4 {
+    for number in 0..5.pow(length) {
+      throws = List<pattern.Throw>.filled_by(length, place => number / 5.pow(place) % 5)
+      rhythm = pattern.Pattern.new(throws) catch _ { continue }
+      throwers = List
+        .filled_by(2 * length, beat => beat)
+        .filter(beat => throws[beat % length] > 0)
+        .map(beat => pattern.cup_on(beat))
+      for cup in Cup.all {
+        // The ball is aloft for a second, and is aimed at this cup.
+        var world = World(Plan(rhythm, strong), perfect, 1)
+        across = strong.catch_point(cup) - strong.catch_point(throwers[0])
+        expect world.feed(throwers[0])
+        world.slide(throwers[0], Stroke { cruise: across, turn_after: 5000, finish: 0 }, 0)
+        _ = world.kick(throwers[0], one_second_kick, 0, 5000)
+        _ = world.play_out()
+        expect world.balls.dropped.is_empty() == throwers.has(cup)
+      }
+    }
+  }
+}
+
 test "balls that collide are dropped, and break no more beams" {
   var world = after_a_kick(Conditions { ..perfect, delay: 1000 })
   expect world.feed(:left)
