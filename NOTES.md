@@ -19,20 +19,22 @@ None.
 13. Until a ball is first put back, every throw, catch and drop is as it would be without `--refill`.
 14. No ball is put back before its time is up.
 15. Which beats the feeder fills depends only on what the machine can know: its own throws, its cups' switches, and which balls are in the feeder.
-16. No ball is put back while one that missed its opening beat is still waiting.
+16. A cup that never throws never holds a ball.
+17. No ball is put back while one that missed its opening beat is still waiting.
 
 ## Other rules
 - A throw's number is siteswap's: a 3 lands on the third beat after its own, and is thrown again later in that beat. So it's aloft for 3 beats less the time that it spends in the cup.
 - There are two cups, which take turns. Patterns in which both throw at once, or one holds several balls, can't be written.
 - A beam reports only that it was broken, and when. It can't tell where, or by which ball.
 - The performance is both the show and the score.
-- A show is clean if no ball fell, even if one went astray. A ball that's caught by the wrong cup, or a beat late, counts as a catch. One that falls into a cup which never throws, as the right one in 40 doesn't, is held there to the end.
+- A show is clean if no ball fell, even if one went astray. A ball that's caught by the wrong cup, or a beat late, counts as a catch.
 - `--kick` limits the kick that's ordered, so a ball can leave faster by its error.
 - The balls move in one upright plane, with no air resistance, spin or bounce.
 - The slides follow their strokes exactly, and their encoders and the switch in each cup are perfect. The errors are in the kicks and the beams.
 - A ball leaves with its cup's sideways speed. The kick adds the upward speed in an instant, so it has a top speed but no limit on acceleration.
 - A kick's errors in aim and in strength are each up to `--throw-error` of its speed. Small errors are likelier than large ones.
-- An empty cup catches a ball that comes down wholly over its mouth, even one that wasn't meant for it, and throws it on its next beat that isn't a 0.
+- An empty cup that isn't covered catches a ball that comes down wholly over its mouth, even one that wasn't meant for it, and throws it on its next beat that isn't a 0.
+- `watch` draws a covered cup like any other.
 - An empty cup heads for the ball that's due on its next beat that isn't a 0. If none is thought to be coming, as after a drop, it waits at its catching point until that beat has passed.
 - Each cup's rail runs from the machine's middle to three quarters of `--width` from it. The beams' posts stand just beyond.
 - A cup that can't make its throw stroke without leaving its rail heads back to its catching point, and kicks on the beat anyway.

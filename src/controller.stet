@@ -7,7 +7,7 @@ import ./conditions { Conditions, spread }
 import ./estimator { Estimate, Sighting }
 import ./flight { Flight }
 import ./machine { Machine }
-import ./pattern { Beat, Cup, Pattern, cup_on, max_throw }
+import ./pattern { Beat, Cup, Pattern, cup_on, max_throw, never_throws }
 import ./plan { Plan, intended_flight }
 import ./strokes
 import ./units { Microns, Micros }
@@ -20,7 +20,7 @@ pub data Track { thrown_on: Beat, due: Beat, estimate: Estimate, sightings: Size
 type CupState { is_loaded: Bool = false, target: Microns? }
 
 pub type Controller {
-  pattern: Pattern,
+  pub readonly pattern: Pattern,
   pub readonly machine: Machine,
   conditions: Conditions,
   beams: List<Beam>,

@@ -143,7 +143,17 @@ pub spec fn height(pattern: Pattern, beat: Int) -> Int {
 
 // Whether this cup has only 0s, however often the pattern repeats.
 pub spec fn never_throws(pattern: Pattern, cup: Cup) -> Bool {
-  every beat: Beat { if cup_on(beat) == cup { height(pattern, beat) == 0 } }
+  every beat: Beat {
+    if cup_on(beat) == cup { height(pattern, beat) == 0 }
+  }
+}
+
+pub fn Pattern.ever_throws(self, cup: Cup) -> Bool {
+  claim result == not never_throws(self, cup)
+
+  // A pattern of odd length starts on the other cup the second time around.
+  prove every beat: Beat { has_twin(self, beat) } by { repeats_after_two(self, beat) }
+  (2 * @throws.size).any_below(beat => cup_on(beat) == cup and @throw_on(beat) > 0)
 }
 
 // However long the juggling goes on, no two balls come down on the same beat.

@@ -69,6 +69,10 @@ pub type Show {
   claim every cup: Cup {
     if never_throws(@plan.pattern, cup) { @world.balls.in_cup(cup) is none }
   }
+  claim every cup: Cup {
+    @world.is_covered[Int(cup)] == never_throws(@plan.pattern, cup)
+  }
+  claim @controller.pattern == @plan.pattern
   claim every pub method {
     if lists_each_drop(old self) { lists_each_drop(self) }
   }
@@ -262,6 +266,8 @@ fn Show.put_back(edit self, beat: Beat, observe: fn(Outcome)) {
 
   // Nor while one that missed its opening beat is still waiting.
   proved require @controller.unfed == 0
+
+  proved require @plan.pattern.throw_on(beat) > 0
 
   // That drop's ball is the one that goes into the cup, and no other leaves the list.
   claim @score.drops == (old @score.drops)[1..]

@@ -38,6 +38,7 @@ pub type World {
   pub readonly machine: Machine,
   conditions: Conditions,
   pub readonly slides: [Slide; 2],
+  pub readonly is_covered: [Bool; 2],  // By cup. One that never throws has a cover on.
   agenda: Heap<Event>,
   // These are apart so that a seed gives the same kicks whatever the beams see.
   kick_errors: random.Rng,
@@ -47,8 +48,11 @@ pub type World {
   claim every slide in @slides {
     slide.limits.speed == @machine.speed * 1000 and slide.limits.acceleration == @machine.accel
   }
+  claim every cup: Cup {
+    if @is_covered[Int(cup)] { @balls.in_cup(cup) is none }
+  }
   claim every method {
-    @balls.total == old @balls.total and @machine == old @machine
+    @balls.total == old @balls.total and @machine == old @machine and @is_covered == old @is_covered
   }
   claim every method except [slide] { @slides == old @slides }
 
@@ -69,6 +73,7 @@ pub fn World.new(plan: Plan, conditions: Conditions, seed: u64) -> World {
     machine,
     conditions,
     slides: [Slide(limits, machine.catch_point(:left)), Slide(limits, machine.catch_point(:right))],
+    is_covered: [not plan.pattern.ever_throws(:left), not plan.pattern.ever_throws(:right)],
     agenda: Heap.of([], is_sooner),
     kick_errors: random.stream(seed, 0),
     beam_errors: random.stream(seed, 1),
@@ -87,9 +92,17 @@ pub fn World.slide(edit self, cup: Cup, stroke: Stroke, now: Micros) {
 }
 
 // Returns whether a ball went into the cup.
-pub fn World.feed(edit self, cup: Cup) -> Bool { @balls.feed(cup) }
+pub fn World.feed(edit self, cup: Cup) -> Bool {
+  proved require not @is_covered[Int(cup)]
 
-pub fn World.put_back(edit self, cup: Cup) -> Ball { @balls.put_back(cup) }
+  @balls.feed(cup)
+}
+
+pub fn World.put_back(edit self, cup: Cup) -> Ball {
+  proved require not @is_covered[Int(cup)]
+
+  @balls.put_back(cup)
+}
 
 pub fn World.kick(edit self, cup: Cup, kick: Velocity, beat: Beat, now: Micros) -> Airborne {
   require 0 < kick <= @machine.top_kick()
@@ -155,7 +168,9 @@ fn World.land(edit self, thrown_on: Beat, now: Micros) -> Happening {
   place = airborne.flight.landing_point()
   cup = machine.cup_below(place)
   off_center = (place - @slides[Int(cup)].reading_at(now).position).abs()
-  if off_center > @machine.catch_radius() or @balls.in_cup(cup) is not none {
+  if off_center > @machine.catch_radius()
+      or @balls.in_cup(cup) is not none
+      or @is_covered[Int(cup)] {
     @balls.drop(thrown_on)
     return :missed(airborne)
   }

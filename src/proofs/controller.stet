@@ -14,7 +14,8 @@ pub spec fn Controller.deadline(self, cup: Cup) -> Micros {
   beat * @machine.beat * 1000 + @machine.dwell_time()
 }
 
-// Whether each stroke in these orders keeps its cup on the rail until the deadline.
+// Whether each stroke in these orders keeps its cup on the rail until the deadline, and each ball
+// is fed to a cup that throws.
 pub spec fn Controller.are_safe(
   self,
   orders: [Order],
@@ -23,8 +24,10 @@ pub spec fn Controller.are_safe(
   now: Micros,
 ) -> Bool {
   every order in orders {
-    if order is :slide(cup, stroke, _) {
-      @is_safe(cup, stroke, if cup is :left { left } else { right }, now)
+    match order {
+      :slide(cup, stroke, _) => @is_safe(cup, stroke, if cup is :left { left } else { right }, now)
+      :feed(cup) => not never_throws(@pattern, cup)
+      :kick(_, _) => true
     }
   }
 }

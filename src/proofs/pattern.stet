@@ -110,3 +110,18 @@ proof fn average_is_aloft(pattern: Pattern) {
   beats_pass(pattern, pattern.throws.size)
   repeats(pattern, start, start)
 }
+
+// Whether a beat has the same cup and throw as its twin in the pattern's first two repeats.
+spec fn has_twin(pattern: Pattern, beat: Beat) -> Bool {
+  twin = beat % (2 * pattern.throws.size)
+  cup_on(twin) == cup_on(beat) and height(pattern, twin) == height(pattern, beat)
+}
+
+proof fn repeats_after_two(pattern: Pattern, beat: Beat) {
+  claim has_twin(pattern, beat)
+
+  spec size = pattern.throws.size
+  spec (cycles, twin) = (beat / (2 * size), beat % (2 * size))
+  prove beat == twin + 2 * (cycles * size)
+  prove (twin + 2 * cycles * size).floor_mod(size) == twin.floor_mod(size)
+}
