@@ -1082,3 +1082,43 @@ test "a day doesn't lose a ball to a cup that never throws" with scenarios {
     }
   })
 }
+
+test "compare refuses shows too short for every throw to come down" with scenarios {
+  arguments = each("3 --beats 1 --blind --throw-error 20", "3 --beats 3")
+  with_tool(() => {
+    expect run_command("compare {arguments}")
+      == refusal("it takes --beats 4 for every throw in the pattern to come down")
+  })
+}
+
+test "compare takes shows that are just long enough" with scenarios {
+  expected = """
+    Pattern 3: 3 balls, 320 ms a beat, slides of 2000 mm/s
+    Kicks off by up to 1.0%, beams at 99:431 431:99 265:597 597:265 mm
+    10 shows of 4 beats for each motor
+
+    m/s²  clean shows  catches  drops  seed to replay  causes
+      10        10/10       10      0               -
+      13        10/10       10      0               -
+      15        10/10       10      0               -
+      20        10/10       10      0               -
+      30        10/10       10      0               -
+
+    The weakest of these motors that never dropped a ball has 10 m/s².
+
+    """
+  with_tool(() => {
+    expect run_command("compare 3 --beats 4 --shows 10") == CommandResult { stdout: expected }
+  })
+}
+
+test "compare reports a bad pattern, then a short show, then a plan that no motor can follow"
+    with scenarios {
+  with_tool(() => {
+    expect run_command("compare 43 --beats 1")
+      == refusal("the balls thrown on beats 1 and 2 both land in the left cup on beat 5")
+    expect run_command("compare 441 --beats 5")
+      == refusal("it takes --beats 6 for every throw in the pattern to come down")
+    expect run_command("compare 441 --beats 6") == refusal("the throw on beat 3 needs --speed 4375")
+  })
+}
