@@ -7,7 +7,7 @@ import ./choices { Choices }
 import ./conditions { Conditions }
 import ./machine { Machine }
 import ./motor { max_acceleration }
-import ./pattern { Pattern }
+import ./pattern { Pattern, lands_within }
 import ./plan { Plan, least_acceleration }
 import ./report
 import ./show { BeatCount, Outcome, Refill, Show }
@@ -15,6 +15,10 @@ import ./stage
 import ./trial { Series, ShowCount }
 import ./tuning { Ceiling, Search }
 import ./units { millisecond }
+
+// No motor is judged by shows that end before every throw in the pattern is due.
+claim before trial.run(plan, series) { lands_within(plan.pattern, series.beats) }
+claim before Search.run(search) { lands_within(search.pattern, search.series.beats) }
 
 // Simulates a juggling machine with two sliding cups and a few light beams. A pattern has a digit
 // for each beat, which says how many beats that ball stays aloft, as in 3, 441 or 531.

@@ -1122,3 +1122,19 @@ test "compare reports a bad pattern, then a short show, then a plan that no moto
     expect run_command("compare 441 --beats 6") == refusal("the throw on beat 3 needs --speed 4375")
   })
 }
+
+test "at any length, compare refuses just what tune does, and run and watch refuse nothing"
+    with scenarios {
+  text = each("1", "3", "33", "40", "04", "144", "531", "2000")
+  options = "{text} --beat 400 --dwell 40 --carry 150 --speed 4000 --accel 100 --throw-error 0"
+  with_tool(() => {
+    for beats in 1..=8 {
+      tuned = run_command("tune {options} --beats {beats} --shows 1")
+      compared = run_command("compare {options} --beats {beats} --shows 1")
+      expect if tuned.stderr == "" { compared.exit_code == 0 } else { compared == tuned }
+      for command in ["run", "watch"] {
+        expect run_command("{command} {options} --beats {beats}").exit_code == 0
+      }
+    }
+  })
+}

@@ -199,8 +199,15 @@ pub fn Pattern.needs_new_ball(self, beat: Beat) -> Bool {
     and not beat.any_below(earlier => earlier + @throw_on(earlier) == beat)
 }
 
+// Whether a show of this many beats reaches the one that each written throw is due on.
+pub spec fn lands_within(pattern: Pattern, beats: Int) -> Bool {
+  every beat, throw in pattern.throws { beat + throw < beats }
+}
+
 // How many beats a show has to last for every throw that's written to come down.
 pub fn Pattern.beats_to_land(self) -> Size {
+  claim lands_within(self, result) and not lands_within(self, result - 1)
+
   var beats = 0
   for beat, throw in @throws { beats = max(beats, beat + throw + 1) }
   beats

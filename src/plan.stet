@@ -40,6 +40,8 @@ pub type Plan {
 }
 
 pub fn Plan.new(pattern: Pattern, machine: Machine) -> Plan {
+  claim if succeeds { result.pattern == pattern }
+
   // A pattern of odd length starts on the other cup the second time around.
   cycle = pattern.throws.size * (1 + pattern.throws.size % 2)
   var steps = List<Step>()
