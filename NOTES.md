@@ -57,7 +57,7 @@ None.
 - `compare` tries the weakest motor that can follow the plan, 1.25, 1.5, 2 and 3 times that, and `--accel`. It leaves out any that can't follow the plan, which near a limit may be stronger than one that can.
 - Causes that tie in `compare` come in the order of README.md's table, so "late prediction" follows "slow motor".
 - A late prediction's line says "too late even for the strongest motor". Rarely, a weaker one catches that ball by luck, because it hadn't gone as far after an earlier, wrong prediction.
-- `tune` needs enough `--beats` to reach the last beat on which a throw written in the pattern is due. A ball that's kicked too hard can still be in the air when so short a show ends.
+- `compare` and `tune` need enough `--beats` to reach the last beat on which a throw written in the pattern is due. A ball that's kicked too hard can still be in the air when so short a show ends.
 - Without `--carry`, `tune` refuses a `--width` only if it's too small for a carry of 0.
 - `tune`'s Watch line always gives the beat, dwell, carry and motor. It goes on with each other option of `watch` that isn't at its default, in its help's order.
 - After the largest seed, the seeds of `compare` and `tune` go on from 0.

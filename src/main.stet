@@ -135,8 +135,19 @@ fn watch(plan: Plan, conditions: Conditions, length: Length, pace: Pace, tray: T
   Console.print(report.summary(show))
 }
 
+fn refuse_if_too_short(rhythm: Pattern, series: Series) {
+  claim fails == not lands_within(rhythm, series.beats)
+
+  least = rhythm.beats_to_land()
+  if series.beats < least {
+    fail Refusal { message: "it takes --beats {least} for every throw in the pattern to come down" }
+  }
+}
+
 // The user's own motor is tried too. One that can't follow the plan is left out.
 fn compare(rhythm: Pattern, machine: Machine, series: Series) {
+  refuse_if_too_short(rhythm, series)
+
   // If no motor works, the refusal says what stops the strongest.
   least = least_acceleration(rhythm, machine) else max_acceleration
   weakest = make_plan(rhythm, Machine { ..machine, accel: least })
@@ -154,11 +165,7 @@ fn compare(rhythm: Pattern, machine: Machine, series: Series) {
 
 // Returns whether any setting passed.
 fn tune(search: Search) -> Bool {
-  least = search.pattern.beats_to_land()
-  if search.series.beats < least {
-    fail Refusal { message: "it takes --beats {least} for every throw in the pattern to come down" }
-  }
-
+  refuse_if_too_short(search.pattern, search.series)
   findings = search.run()
   Console.print(report.search_text(search, findings.counts))
   winner = findings.winner else {

@@ -236,7 +236,7 @@ test "the commands agree with trying every motor in turn" (seed: u64) with scena
         .contains("throws, {working[0]} m/s² would be enough")
 
       own = min(working[0] + 1, 500)
-      output = run_command("compare {options} --accel {own} --shows 1 --beats 1")
+      output = run_command("compare {options} --accel {own} --shows 1 --beats 3")
       expect output.exit_code == 0
       tried = output.stdout.lines()[5..].filter_map(line => line.words().first()?.to_int())
       expect tried[0] == working[0] and tried.all(accel => working.has(accel))
@@ -1125,8 +1125,8 @@ test "compare reports a bad pattern, then a short show, then a plan that no moto
 
 test "at any length, compare refuses just what tune does, and run and watch refuse nothing"
     with scenarios {
-  text = each("1", "3", "33", "40", "04", "144", "531", "2000")
-  options = "{text} --beat 400 --dwell 40 --carry 150 --speed 4000 --accel 100 --throw-error 0"
+  text = each("1", "3", "33", "40", "04", "144", "531", "4000")
+  options = "{text} --beat 400 --dwell 40 --carry 150 --speed 4000 --accel 100 --kick 10000"
   with_tool(() => {
     for beats in 1..=8 {
       tuned = run_command("tune {options} --beats {beats} --shows 1")
