@@ -1138,3 +1138,15 @@ test "at any length, compare refuses just what tune does, and run and watch refu
     }
   })
 }
+
+test "higher beams and no delay can't save a ball that comes down just after its cup's kick"
+    with scenarios {
+  // This is README.md's example. The left cup kicks on beat 11, at 1.605 s.
+  options =
+    "b --beat 150 --throw-error 15 --speed 20000 --accel 500 --delay 0 --seed 161 --beats 13"
+  beams = each("", " --jitter 0 --miss 0 --beam 1500:2800 --beam 2800:1500")
+  with_tool(() => {
+    expect run_command("run {options}{beams}").stdout
+      .contains("1.621 s  ball 2, the b on beat 2: DROPPED, late prediction.")
+  })
+}
