@@ -152,7 +152,7 @@ pub fn Pattern.ever_throws(self, cup: Cup) -> Bool {
   claim result == not never_throws(self, cup)
 
   // A pattern of odd length starts on the other cup the second time around.
-  prove every beat: Beat { has_twin(self, beat) } by { repeats_after_two(self, beat) }
+  prove every beat: Beat { has_twin(self, beat) }
   (2 * @throws.size).any_below(beat => cup_on(beat) == cup and @throw_on(beat) > 0)
 }
 

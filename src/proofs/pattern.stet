@@ -116,12 +116,3 @@ spec fn has_twin(pattern: Pattern, beat: Beat) -> Bool {
   twin = beat % (2 * pattern.throws.size)
   cup_on(twin) == cup_on(beat) and height(pattern, twin) == height(pattern, beat)
 }
-
-proof fn repeats_after_two(pattern: Pattern, beat: Beat) {
-  claim has_twin(pattern, beat)
-
-  spec size = pattern.throws.size
-  spec (cycles, twin) = (beat / (2 * size), beat % (2 * size))
-  prove beat == twin + 2 * (cycles * size)
-  prove (twin + 2 * cycles * size).floor_mod(size) == twin.floor_mod(size)
-}
