@@ -267,6 +267,7 @@ fn Show.put_back(edit self, beat: Beat, observe: fn(Outcome)) {
   // Nor while one that missed its opening beat is still waiting.
   proved require @controller.unfed == 0
 
+  // Nor on a 0, so never in a covered cup.
   proved require @plan.pattern.throw_on(beat) > 0
 
   // That drop's ball is the one that goes into the cup, and no other leaves the list.
