@@ -10,8 +10,10 @@ import ./motor { max_acceleration }
 import ./pattern { Pattern, lands_within }
 import ./plan { Plan, least_acceleration }
 import ./report
-import ./show { BeatCount, Outcome, Refill, Show }
+import ./score { Outcome }
+import ./show { BeatCount, Show }
 import ./stage
+import ./tray { Refill }
 import ./trial { Series, ShowCount }
 import ./tuning { Ceiling, Search }
 import ./units { millisecond }
@@ -25,8 +27,8 @@ claim before Search.run(search) { lands_within(search.pattern, search.series.bea
 type Command =
   | plan(pattern: Text, Machine)  // print the motor movements for a pattern
   // juggle it, and explain each drop
-  | run(pattern: Text, Length, Detail, Tray, Machine, Conditions)
-  | watch(pattern: Text, Length, Pace, Tray, Machine, Conditions)  // juggle it in the terminal
+  | run(pattern: Text, Length, Detail, Refills, Machine, Conditions)
+  | watch(pattern: Text, Length, Pace, Refills, Machine, Conditions)  // juggle it in the terminal
   | compare(pattern: Text, Length, Repeats, Machine, Conditions)  // try motors of several strengths
   // find the tempo and stroke that need the weakest motor
   | tune(pattern: Text, Length, Repeats, Choices, Conditions, Room)
@@ -44,7 +46,7 @@ data Pace {
   slow: Slowdown = 1,  // play N times slower than life
 }
 
-data Tray {
+data Refills {
   refill: Refill? = none,  // roll each dropped ball back to the feeder, which takes this many beats
 }
 
@@ -62,7 +64,7 @@ Command is cli.Cli
 Length is cli.Cli
 Detail is cli.Cli
 Pace is cli.Cli
-Tray is cli.Cli { refill as "--refill BEATS" }
+Refills is cli.Cli { refill as "--refill BEATS" }
 Repeats is cli.Cli
 Room is cli.Cli { ceiling as "--ceiling MM" }
 
@@ -80,9 +82,9 @@ fn make_plan(rhythm: Pattern, machine: Machine) -> Plan {
   }
 }
 
-fn run(plan: Plan, conditions: Conditions, length: Length, detail: Detail, tray: Tray) {
+fn run(plan: Plan, conditions: Conditions, length: Length, detail: Detail, refills: Refills) {
   Console.print(report.setting(plan, conditions))
-  var show = Show(plan, conditions, length.beats, length.seed, tray.refill), has_listed = false
+  var show = Show(plan, conditions, length.beats, length.seed, refills.refill), has_listed = false
   show.finish(outcome => {
     if detail.log or outcome is not :caught(_) {
       Console.print(report.outcome_line(outcome, plan))
@@ -98,7 +100,7 @@ const frame_ms = 25
 
 // Each frame is drawn over the last, so nothing has to be undone if the user presses Ctrl-C. In a
 // pipe or a file, the frames follow one another, with no waiting.
-fn watch(plan: Plan, conditions: Conditions, length: Length, pace: Pace, tray: Tray) {
+fn watch(plan: Plan, conditions: Conditions, length: Length, pace: Pace, refills: Refills) {
   is_live = Terminal.is_terminal(:output)
   (columns, rows) = match Terminal.size(:output) {
     :ok(width, height) => (min(width - 1, 79), height - 7)
@@ -106,7 +108,7 @@ fn watch(plan: Plan, conditions: Conditions, length: Length, pace: Pace, tray: T
   }
 
   Console.print(report.setting(plan, conditions))
-  var show = Show(plan, conditions, length.beats, length.seed, tray.refill), rewind = ""
+  var show = Show(plan, conditions, length.beats, length.seed, refills.refill), rewind = ""
   start = Clock.monotonic()
   var frames = 0, listed = List<Outcome>()
   while not show.is_over() {
@@ -215,10 +217,10 @@ fn series_of(length: Length, repeats: Repeats, conditions: Conditions) -> Series
 fn perform(command: Command) -> u8 {
   match command {
     :plan(text, machine) => Console.print(report.plan_text(make_plan(read_pattern(text), machine)))
-    :run(text, length, detail, tray, machine, conditions) =>
-      run(make_plan(read_pattern(text), machine), conditions, length, detail, tray)
-    :watch(text, length, pace, tray, machine, conditions) =>
-      watch(make_plan(read_pattern(text), machine), conditions, length, pace, tray)
+    :run(text, length, detail, refills, machine, conditions) =>
+      run(make_plan(read_pattern(text), machine), conditions, length, detail, refills)
+    :watch(text, length, pace, refills, machine, conditions) =>
+      watch(make_plan(read_pattern(text), machine), conditions, length, pace, refills)
     :compare(text, length, repeats, machine, conditions) =>
       compare(read_pattern(text), machine, series_of(length, repeats, conditions))
     :tune(text, length, repeats, choices, conditions, room) => {

@@ -607,8 +607,14 @@ test "on any machine, the Watch line reads back as the very same show" (seed: u6
   conditions = if is_blind { Conditions { ..seeing, beam: [], blind: true } } else { seeing }
   series = Series { conditions, beats, first_seed: seed, shows: 1 }
   line = watch_arguments(plan.pattern, plan.machine, series)
-  expect cli.parse<Command>("juggler", line.words().list())
-    == :watch("{plan.pattern}", Length { beats, seed }, Pace {}, Tray {}, plan.machine, conditions)
+  expect cli.parse<Command>("juggler", line.words().list()) == :watch(
+    "{plan.pattern}",
+    Length { beats, seed },
+    Pace {},
+    Refills {},
+    plan.machine,
+    conditions,
+  )
 }
 
 fn option_names(help: Str) -> List<Text> {

@@ -8,7 +8,7 @@ import ./drawn { Setup }
 import ./estimator { Sighting }
 import ./pattern { Beat, cup_on }
 import ./plain_feeder { PlainFeeder }
-import ./show { PutBack }
+import ./score { PutBack }
 import ./strokes
 import ./units { Micros }
 import ./wiring { Order, Signal }

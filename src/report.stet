@@ -7,7 +7,8 @@ import ./headroom { hardest_kick }
 import ./motor { Acceleration, Stroke }
 import ./pattern { cup_on }
 import ./plan { Plan, least_acceleration }
-import ./show { Outcome, PutBack, Show }
+import ./score { Outcome, PutBack }
+import ./show { Show }
 import ./strokes
 import ./trial { Record, Series }
 import ./tuning { Counts, Search }
@@ -160,8 +161,8 @@ pub fn summary(show: Show) -> Text {
       """)
   }
 
-  if show.refill is not none {
-    text.add("Drops     {score.drops.size + score.put_back} in all, {score.put_back} put back\n")
+  if show.tray.refill is not none {
+    text.add("Drops     {score.drops} in all, {score.put_back} put back\n")
   }
 
   text + "Balls     {tally_text(show)}"

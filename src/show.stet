@@ -9,42 +9,15 @@ import ./drops { Belief, Cause, Drop, Miss, Mishap }
 import ./flight { Flight }
 import ./pattern { Beat, Cup, cup_on, never_throws }
 import ./plan { Plan, intended_flight }
+import ./score { Catch, Outcome, PutBack, Score }
 import ./stand_in { StandIn }
 import ./strokes
+import ./tray { Refill, Tray }
 import ./units { Microns, Micros, Velocity }
 import ./wiring { Order, Signal }
 import ./world { Happening, World, balls_lost }
 
 pub type BeatCount = Int where 1 <= it <= 1_000_000_000
-
-// How many beats' time a dropped ball takes to roll back to the feeder.
-pub type Refill = Int where 1 <= it <= 100_000
-
-// `off_plan` is how far from the catching point the ball came down.
-pub data Catch {
-  airborne: Airborne,
-  time: Micros,
-  cup: Cup,
-  off_plan: Microns,
-  off_center: Microns,
-}
-
-pub data PutBack { ball: Ball, beat: Beat, time: Micros }
-
-pub type Outcome = caught(Catch) | dropped(Drop) | put_back(PutBack)
-
-pub data Score {
-  throws: Size = 0,
-  catches: Size = 0,
-  saves: Size = 0,  // Catches that a cup waiting at the catching point would have missed.
-  worst_off_plan: Microns = 0,
-  worst_off_center: Microns = 0,
-  total_off_center: Microns = 0,
-  // A drop is kept only until its ball is put back, so a long show needs no more memory.
-  drops: List<Drop> = [],
-  put_back: Size = 0,
-  last_cause: Cause? = none,
-}
 
 // What's remembered about a ball's latest throw, in case it's dropped. `unrushed` is the flight
 // that the same kick would have given it at the end of the planned stroke.
@@ -54,7 +27,7 @@ pub type Show {
   pub readonly plan: Plan,
   pub readonly world: World,
   pub readonly controller: Controller,
-  pub readonly refill: Refill?,
+  pub readonly tray: Tray,
   pub readonly score: Score = Score {},
   pub readonly now: Micros = 0,
   end: Micros,
@@ -73,15 +46,16 @@ pub type Show {
     @world.is_covered[Int(cup)] == never_throws(@plan.pattern, cup)
   }
   claim @controller.pattern == @plan.pattern
+  claim @tray.beat_length == @plan.machine.beat
   claim every pub method {
     if lists_each_drop(old self) { lists_each_drop(self) }
   }
 
-// Whether the score lists just the dropped balls that aren't back in play, in the order that they
+// Whether the tray lists just the dropped balls that aren't back in play, in the order that they
 // fell.
 spec fn lists_each_drop(show: Show) -> Bool { listed_balls(show) == show.world.balls.dropped }
 
-spec fn listed_balls(show: Show) -> [Ball] { show.score.drops.map(drop => drop.airborne.ball) }
+spec fn listed_balls(show: Show) -> [Ball] { show.tray.waiting.map(drop => drop.airborne.ball) }
 
 // Whether each cup's stroke keeps it on its rail until the controller next has to steer it.
 pub spec fn Show.is_under_control(self) -> Bool {
@@ -102,7 +76,7 @@ pub fn Show.new(
     plan,
     world: World(plan, conditions, seed),
     controller: Controller(plan, conditions),
-    refill,
+    tray: Tray(refill, plan.machine.beat),
     end: plan.machine.throw_time(beats - 1),
     notes: List.filled(plan.pattern.ball_count(), none),
     stand_ins: [
@@ -115,32 +89,19 @@ pub fn Show.new(
 pub fn Show.is_over(self) -> Bool { @now == @end or @has_lost_every_ball() }
 
 fn Show.has_lost_every_ball(self) -> Bool {
-  @score.drops.size == @world.balls.total and @refill is none
-}
-
-// Whether a dropped ball has rolled back to the feeder. That isn't an event on the world's agenda,
-// where it could change the order of others that happen at one moment.
-pub fn Show.is_back(self, drop: Drop) -> Bool {
-  claim result == @is_time_up(drop)
-
-  @refill is some(beats) and @now - drop.time >= beats * @plan.machine.beat * units.millisecond
-}
-
-spec fn Show.is_time_up(self, drop: Drop) -> Bool {
-  beats = @refill else return false
-  drop.time + @plan.machine.catch_time(beats) <= @now
+  @tray.waiting.size == @world.balls.total and @tray.refill is none
 }
 
 // A ball that's back in the feeder counts as held.
 pub fn Show.tally(self) -> Tally {
   claim result.held + result.flying + result.dropped == @plan.pattern.ball_count()
   claim if lists_each_drop(self) {
-    result.dropped == @score.drops.count(drop => not @is_time_up(drop))
+    result.dropped == @tray.waiting.count(drop => not @tray.is_time_up(drop, @now))
   }
 
-  Tally { held, flying, dropped } = @world.balls.tally()
-  back = @score.drops.count(drop => @is_back(drop))
-  Tally { held: held + back, flying, dropped: dropped - back }
+  Tally { held, flying, dropped: fallen } = @world.balls.tally()
+  dropped = @tray.still_down(@now).size
+  Tally { held: held + fallen - dropped, flying, dropped }
 }
 
 pub fn Show.finish(edit self, observe: fn(Outcome)) {
@@ -238,19 +199,16 @@ spec fn is_sensed(happening: Happening, signal: Signal) -> Bool {
   }
 }
 
-// The ball that fell first has been back longest.
-fn Show.has_a_ball_back(self) -> Bool { @score.drops.first() is some(drop) and @is_back(drop) }
-
 // A returned ball needs the same kind of beat as a new one, and the controller has had first pick.
 fn Show.can_refill(self, beat: Beat) -> Bool {
-  @has_a_ball_back() and @controller.lacks_a_ball(beat)
+  @tray.has_a_ball_back(@now) and @controller.lacks_a_ball(beat)
 }
 
 // The feeder can't see a drop. If two shows' controllers know the same, and their feeders both have
 // a ball back or both don't, they refill the same beats, wherever their other balls really are.
 pub proof fn feeder_cannot_see_the_balls(one: Show, other: Show, beat: Beat) {
   require one.controller == other.controller
-  require one.has_a_ball_back() == other.has_a_ball_back()
+  require one.tray.has_a_ball_back(one.now) == other.tray.has_a_ball_back(other.now)
 
   claim if one.can_refill(beat) returns first and other.can_refill(beat) returns second {
     first == second
@@ -262,7 +220,7 @@ fn Show.put_back(edit self, beat: Beat, observe: fn(Outcome)) {
   proved require @is_under_control()
 
   // No ball is put back before its time is up.
-  proved require @score.drops.first() is some(drop) and @is_time_up(drop)
+  proved require @tray.waiting.first() is some(drop) and @tray.is_time_up(drop, @now)
 
   // Nor while one that missed its opening beat is still waiting.
   proved require @controller.unfed == 0
@@ -271,7 +229,7 @@ fn Show.put_back(edit self, beat: Beat, observe: fn(Outcome)) {
   proved require @plan.pattern.throw_on(beat) > 0
 
   // That drop's ball is the one that goes into the cup, and no other leaves the list.
-  claim @score.drops == (old @score.drops)[1..]
+  claim @tray.waiting == (old @tray.waiting)[1..]
   claim @world.balls.dropped == (old @world.balls.dropped)[1..]
   claim if lists_each_drop(old self) { lists_each_drop(self) }
 
@@ -283,7 +241,7 @@ fn Show.put_back(edit self, beat: Beat, observe: fn(Outcome)) {
 
   prove every cup: Cup { @has_kept_safe(cup) } by { kept_safe(self, cup) }
   ball = @world.put_back(cup_on(beat))
-  _ = @score.drops.remove(0)
+  @tray.remove_first()
   @score.put_back += 1
   observe(:put_back(PutBack { ball, beat, time: @now }))
   _ = @signal(:cup_loaded(cup_on(beat)))
@@ -315,7 +273,7 @@ fn Show.obey(edit self, beat: Beat) {
 
   claim if not feeds(old @orders) { Controller.hear never called }
   claim if old @orders is [:feed(cup), ..] { @controller.is_loaded(cup) }
-  claim @score.drops == old @score.drops and @world.balls.dropped == old @world.balls.dropped
+  claim @tray.waiting == old @tray.waiting and @world.balls.dropped == old @world.balls.dropped
 
   var at = 0
   while at < @orders.size {
@@ -410,15 +368,7 @@ fn Show.record_drop(
   observe: fn(Outcome),
 ) {
   drop = Drop { airborne, time: @now, cause, mishap }
-  @score.drops.push(drop)
-  @score.last_cause = cause
+  @tray.add(drop)
+  @score.add_drop(cause)
   observe(:dropped(drop))
-}
-
-fn Score.add_catch(edit self, caught: Catch, catch_radius: Microns) {
-  @catches += 1
-  @saves += Int(caught.off_plan > catch_radius)
-  @worst_off_plan = max(@worst_off_plan, caught.off_plan)
-  @worst_off_center = max(@worst_off_center, caught.off_center)
-  @total_off_center += caught.off_center
 }

@@ -15,6 +15,12 @@ fn perform(text: Str, machine: Machine, conditions: Conditions, seed: u64 = 1) -
   show.score
 }
 
+fn drop_causes(text: Str, machine: Machine, conditions: Conditions, seed: u64) -> List<Cause> {
+  var show = start(text, machine, conditions, seed), found = List<Cause>()
+  show.finish(outcome => if outcome is :dropped(drop) { found.push(drop.cause) })
+  found
+}
+
 test "with no errors, every ball lands in the middle of its cup, on its beat" {
   text = each("1", "2", "3", "4", "5", "7", "40", "51", "441", "531", "330", "55500", "97531")
   var show = start(text, strong, perfect)
@@ -35,23 +41,23 @@ test "with no errors, every ball lands in the middle of its cup, on its beat" {
 test "the beams save a cascade that's lost without them" {
   seed = u64(each(1..6))
   sighted = perform("3", Machine {}, Conditions { throw_error: 2 }, seed)
-  expect sighted.catches == 197 and sighted.drops.is_empty() and sighted.saves > 40
+  expect sighted.catches == 197 and sighted.drops == 0 and sighted.saves > 40
 
-  blind = perform("3", Machine {}, Conditions { throw_error: 2, blind: true }, seed)
-  expect blind.saves == 0
-  expect blind.drops.map(drop => drop.cause) == [:unseen, :unseen, :unseen]
+  blind = Conditions { throw_error: 2, blind: true }
+  expect perform("3", Machine {}, blind, seed).saves == 0
+  expect drop_causes("3", Machine {}, blind, seed) == [:unseen, :unseen, :unseen]
 }
 
 test "a blind cup that waits at its catching point isn't called slow" {
   // This show loses a ball by a micrometer.
-  score = perform("3", Machine {}, Conditions { blind: true }, 1958)
-  expect score.drops.map(drop => drop.cause) == [:unseen, :unseen, :unseen]
+  expect drop_causes("3", Machine {}, Conditions { blind: true }, 1958)
+    == [:unseen, :unseen, :unseen]
 }
 
 test "a cup uses the beats that have a 0 to get to its next ball" {
   // It needs more than the last beat or so for these catches.
   score = perform("4000", Machine { speed: 200, carry: 20 }, Conditions { throw_error: 2 })
-  expect score.drops.is_empty() and score.catches == 49
+  expect score.drops == 0 and score.catches == 49
 }
 
 test "a blind cup drops a ball just when it lands outside the mouth" (seed: u64) {
@@ -85,7 +91,7 @@ test "until a sensor reports, the cups move the same whatever the errors are" (
 test "a show stops when its last ball is dropped" {
   var show = start("3", Machine {}, Conditions { throw_error: 20, blind: true })
   show.finish(_ => {})
-  expect show.is_over() and show.now == show.score.drops[2].time
+  expect show.is_over() and show.now == show.tray.waiting[2].time
   expect show.world.balls.tally() == Tally { held: 0, flying: 0, dropped: 3 }
 }
 
@@ -168,7 +174,7 @@ test "every ball is thrown, whatever becomes of the others" (seed: u64) {
 fn expect_only_signals(setup: Setup) -> Int {
   var show = setup.show(), plain = PlainShow(setup), after_a_drop = 0
   while not show.is_over() {
-    (signals, has_dropped) = (plain.signals, not show.score.drops.is_empty())
+    (signals, has_dropped) = (plain.signals, not show.tray.waiting.is_empty())
     show.run_until(show.now + setup.plan.machine.beat * 310, _ => {})
     plain.run_until(show.now)
     expect show.controller == plain.controller
@@ -208,7 +214,7 @@ test "a seed gives the same show, however often it's paused" (seed: u64) {
     paused.run_until(paused.now + 77_777, _ => {})
   }
 
-  expect paused.score == straight.score
+  expect paused.score == straight.score and paused.tray == straight.tray
 }
 
 // Returns the show's drops, having checked them and their evidence against the plain show's diary.
@@ -216,7 +222,12 @@ fn checked_drops(setup: Setup) -> List<Drop> {
   var show = setup.show(), plain = PlainShow(setup), reported = List<Drop>()
   show.finish(outcome => if outcome is :dropped(drop) { reported.push(drop) })
   plain.run_until(show.now)
-  expect reported == plain.diary.drops and show.score.drops == reported[plain.put_backs.size..]
+  expect reported == plain.diary.drops and show.tray.waiting == reported[plain.put_backs.size..]
+  expect show.score.drops == reported.size and show.score.last_cause == reported.last()?.cause
+  for cause in Cause.all {
+    expect show.score.drops_by_cause[Int(cause)] == reported.count(drop => drop.cause == cause)
+  }
+
   reported
 }
 
@@ -326,7 +337,7 @@ test "each cause of a drop comes up, and fits the facts" {
 fn causes(text: Str, machine: Machine, conditions: Conditions) -> Set<Cause> {
   var found = Set<Cause>()
   for seed in 0..100 {
-    found.extend(perform(text, machine, conditions, u64(seed)).drops.map(drop => drop.cause))
+    found.extend(drop_causes(text, machine, conditions, u64(seed)))
   }
 
   found
@@ -413,7 +424,7 @@ fn Show.put_backs_until(edit self, time: Micros) -> List<PutBack> {
 test "a dropped ball counts as held from the microsecond that its time is up" {
   var show = colliding(6)
   show.run_until(1_400_000, _ => {})
-  back = show.score.drops[0].time + 6 * 320_000
+  back = show.tray.waiting[0].time + 6 * 320_000
   show.run_until(back - 1, _ => {})
   before = show.tally()
   show.run_until(back, _ => {})
@@ -424,13 +435,13 @@ test "a dropped ball counts as held from the microsecond that its time is up" {
 test "balls that fell together are put back in the order of their drops, and thrown" {
   var show = colliding(6)
   show.run_until(1_400_000, _ => {})
-  expect show.score.drops.map(drop => drop.airborne.ball) == [2, 1]
+  expect show.tray.waiting.map(drop => drop.airborne.ball) == [2, 1]
   expect show.put_backs_until(4_160_000) == [
     PutBack { ball: 2, beat: 11, time: 3_520_000 },
     PutBack { ball: 1, beat: 13, time: 4_160_000 },
   ]
   expect show.world.balls.thrown_on(11).ball == 2 and show.world.balls.in_cup(:right) == 1
-  expect show.score.drops.is_empty() and show.score.put_back == 2
+  expect show.tray.waiting.is_empty() and show.score.put_back == 2
 }
 
 test "a beat whose ball has collided isn't refilled, but the next one with no ball thrown is" {
@@ -515,6 +526,7 @@ test "on any machine, a refill changes nothing until a ball is put back" (seed: 
   without.finish(outcome => expected.push(outcome))
   first = seen.find_where(outcome => outcome is :put_back(_)) else {
     expect seen == expected and with_tray.score == without.score
+    expect with_tray.tray.waiting == without.tray.waiting
     return
   }
 

@@ -76,8 +76,7 @@ fn Canvas.draw_balls(edit self, show: Show) {
     @plot(airborne.flight.position_at(show.now), symbol(airborne.ball))
   }
 
-  for drop in show.score.drops {
-    if show.is_back(drop) { continue }
+  for drop in show.tray.still_down(show.now) {
     wanted = @column_of(drop.airborne.flight.position_at(drop.time).x)
     edit floor = @cells[@cells.size - 1]
 

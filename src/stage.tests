@@ -33,7 +33,7 @@ test "even a wild show stays inside the picture" (wider: Extra, taller: Extra, s
     lines = draw(show, min_columns + wider, min_rows + taller)
     expect lines.size == min_rows + taller
     expect lines.all(line => line.char_count() <= min_columns + wider)
-    expect lines[lines.size - 1].replace(" ", "").size == show.score.drops.size
+    expect lines[lines.size - 1].replace(" ", "").size == show.score.drops
   }
 }
 

@@ -49,13 +49,8 @@ pub fn run(plan: Plan, series: Series) -> Record {
 fn run_one(plan: Plan, series: Series, seed: u64) -> Record {
   var show = Show(plan, series.conditions, series.beats, seed)
   show.finish(_ => {})
-  var record = Record { catches: show.score.catches }
-  for drop in show.score.drops { record.drops[Int(drop.cause)] += 1 }
-  if show.score.drops.is_empty() {
-    record.clean_shows = 1
-  } else {
-    record.first_dropping_seed = seed
-  }
+  var record = Record { catches: show.score.catches, drops: show.score.drops_by_cause }
+  if show.score.drops == 0 { record.clean_shows = 1 } else { record.first_dropping_seed = seed }
 
   record
 }
@@ -78,9 +73,9 @@ pub fn is_clean(plan: Plan, series: Series) -> Bool {
 
 fn has_drop(plan: Plan, series: Series, seed: u64) -> Bool {
   var show = Show(plan, series.conditions, series.beats, seed)
-  while not show.is_over() and show.score.drops.is_empty() {
+  while not show.is_over() and show.score.drops == 0 {
     show.run_until(show.now + second, _ => {})
   }
 
-  not show.score.drops.is_empty()
+  show.score.drops > 0
 }

@@ -11,21 +11,21 @@ test "the ladder starts at the weakest motor, and has no rung twice" {
 test "a series adds up the shows that its seeds give one at a time" {
   plan = Plan(pattern.parse("3"), Machine { accel: 10 })
   conditions = Conditions { throw_error: 3 }
+  var causes = List<Cause>()
   scores = List.filled_by(20, index => {
     var show = Show(plan, conditions, 50, u64(7 + index))
-    show.finish(_ => {})
+    show.finish(outcome => if outcome is :dropped(drop) { causes.push(drop.cause) })
     show.score
   })
 
   record = run(plan, Series { conditions, beats: 50, first_seed: 7, shows: 20 })
   expect 0 < record.clean_shows < 20
-  expect record.clean_shows == scores.count(score => score.drops.is_empty())
+  expect record.clean_shows == scores.count(score => score.drops == 0)
   expect record.catches == scores.sum(score => score.catches)
   expect record.first_dropping_seed
-    == scores.find_where(score => score.drops.size > 0).map(index => u64(7 + index))
+    == scores.find_where(score => score.drops > 0).map(index => u64(7 + index))
   for cause in Cause.all {
-    expect record.drops[Int(cause)]
-      == scores.sum(score => score.drops.count(drop => drop.cause == cause))
+    expect record.drops[Int(cause)] == causes.count(each => each == cause)
   }
 }
 
