@@ -40,7 +40,7 @@ pub fn PlainShow.new(setup: Setup) -> PlainShow {
 
 // What happens at the same moment as an alarm comes before it.
 pub fn PlainShow.run_until(edit self, time: Micros) {
-  while @setup.refill is not none or @world.balls.tally().dropped < @world.balls.total {
+  while @setup.refill is not none or @world.balls.census().fallen < @world.balls.total {
     (alarm, beat) = (@controller.next_alarm(), @controller.beat)
     if @world.step(min(alarm, time)) is some((now, happening)) {
       @sense(happening, now)

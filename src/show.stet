@@ -2,7 +2,7 @@
 // sees both, and all that it passes to the controller is signals and encoder readings.
 part proofs/show
 
-import ./balls { Airborne, Ball, Tally }
+import ./balls { Airborne, Ball, Census }
 import ./conditions { Conditions }
 import ./controller { Controller, feeds }
 import ./drops { Belief, Cause, Drop, Miss, Mishap }
@@ -18,6 +18,10 @@ import ./wiring { Order, Signal }
 import ./world { Happening, World, balls_lost }
 
 pub type BeatCount = Int where 1 <= it <= 1_000_000_000
+
+// The balls as the user sees them counted. Those in the feeder are held, whether they're new or
+// have rolled back, so a ball that has fallen is only dropped while it's still down.
+pub data Tally { held: Size, flying: Size, dropped: Size }
 
 // What's remembered about a ball's latest throw, in case it's dropped. `unrushed` is the flight
 // that the same kick would have given it at the end of the planned stroke.
@@ -35,7 +39,7 @@ pub type Show {
   stand_ins: [StandIn; 2],   // By cup.
   orders: List<Order> = [],  // This is empty between events, and is kept to save allocating.
 }
-  // Balls proves that those held, flying and dropped add up to this total.
+  // Balls proves that those held, flying and fallen add up to this total.
   claim @world.balls.total == @plan.pattern.ball_count()
   claim @world.machine == @plan.machine and @controller.machine == @plan.machine
   // A cup that never throws never holds a ball.
@@ -51,9 +55,8 @@ pub type Show {
     if lists_each_drop(old self) { lists_each_drop(self) }
   }
 
-// Whether the tray lists just the dropped balls that aren't back in play, in the order that they
-// fell.
-spec fn lists_each_drop(show: Show) -> Bool { listed_balls(show) == show.world.balls.dropped }
+// Whether the tray lists just the fallen balls, in the order that they fell.
+spec fn lists_each_drop(show: Show) -> Bool { listed_balls(show) == show.world.balls.fallen }
 
 spec fn listed_balls(show: Show) -> [Ball] { show.tray.waiting.map(drop => drop.airborne.ball) }
 
@@ -92,16 +95,16 @@ fn Show.has_lost_every_ball(self) -> Bool {
   @tray.waiting.size == @world.balls.total and @tray.refill is none
 }
 
-// A ball that's back in the feeder counts as held.
 pub fn Show.tally(self) -> Tally {
   claim result.held + result.flying + result.dropped == @plan.pattern.ball_count()
   claim if lists_each_drop(self) {
     result.dropped == @tray.waiting.count(drop => not @tray.is_time_up(drop, @now))
   }
 
-  Tally { held, flying, dropped: fallen } = @world.balls.tally()
+  Census { unfed, in_cups, flying, fallen } = @world.balls.census()
   dropped = @tray.still_down(@now).size
-  Tally { held: held + fallen - dropped, flying, dropped }
+  rolled_back = fallen - dropped
+  Tally { held: in_cups + unfed + rolled_back, flying, dropped }
 }
 
 pub fn Show.finish(edit self, observe: fn(Outcome)) {
@@ -157,7 +160,7 @@ fn Show.react(edit self, happening: Happening, observe: fn(Outcome)) {
 
   claim @is_under_control()
   claim listed_balls(self) == listed_balls(old self) + balls_lost(happening)
-  claim @world.balls.dropped == old @world.balls.dropped
+  claim @world.balls.fallen == old @world.balls.fallen
 
   prove every cup: Cup { @has_kept_safe(cup) } by { kept_safe(self, cup) }
   match happening {
@@ -230,7 +233,7 @@ fn Show.put_back(edit self, beat: Beat, observe: fn(Outcome)) {
 
   // That drop's ball is the one that goes into the cup, and no other leaves the list.
   claim @tray.waiting == (old @tray.waiting)[1..]
-  claim @world.balls.dropped == (old @world.balls.dropped)[1..]
+  claim @world.balls.fallen == (old @world.balls.fallen)[1..]
   claim if lists_each_drop(old self) { lists_each_drop(self) }
 
   // The controller hears only the cup's switch.
@@ -273,7 +276,7 @@ fn Show.obey(edit self, beat: Beat) {
 
   claim if not feeds(old @orders) { Controller.hear never called }
   claim if old @orders is [:feed(cup), ..] { @controller.is_loaded(cup) }
-  claim @tray.waiting == old @tray.waiting and @world.balls.dropped == old @world.balls.dropped
+  claim @tray.waiting == old @tray.waiting and @world.balls.fallen == old @world.balls.fallen
 
   var at = 0
   while at < @orders.size {
@@ -310,7 +313,7 @@ fn Show.obey(edit self, beat: Beat) {
 }
 
 fn Show.kick(edit self, cup: Cup, up: Velocity, beat: Beat) {
-  claim @world.slides == old @world.slides and @world.balls.dropped == old @world.balls.dropped
+  claim @world.slides == old @world.slides and @world.balls.fallen == old @world.balls.fallen
 
   release = @world.encoders(@now).of(cup)
   Airborne { ball, flight, .. } = @world.kick(cup, up, beat, @now)

@@ -35,7 +35,7 @@ test "with no errors, every ball lands in the middle of its cup, on its beat" {
 
   expect show.score.throws
     == List.filled_by(200, beat => text.bytes[beat % text.size]).count(digit => digit != '0')
-  expect show.score.catches == show.score.throws - show.world.balls.tally().flying
+  expect show.score.catches == show.score.throws - show.world.balls.census().flying
 }
 
 test "the beams save a cascade that's lost without them" {
@@ -92,7 +92,7 @@ test "a show stops when its last ball is dropped" {
   var show = start("3", Machine {}, Conditions { throw_error: 20, blind: true })
   show.finish(_ => {})
   expect show.is_over() and show.now == show.tray.waiting[2].time
-  expect show.world.balls.tally() == Tally { held: 0, flying: 0, dropped: 3 }
+  expect show.tally() == Tally { held: 0, flying: 0, dropped: 3 }
 }
 
 fn Setup.show(self) -> Show {
@@ -116,10 +116,10 @@ test "on any machine, the balls add up, and the cups keep to their rails and lim
       }
     })
 
-    tally = show.world.balls.tally()
-    expect tally.held + tally.flying + tally.dropped == show.plan.pattern.ball_count()
-    expect tally.dropped == dropped.size
-    expect show.score.throws == show.score.catches + tally.flying + tally.dropped + put_back
+    Census { unfed, in_cups, flying, fallen } = show.world.balls.census()
+    expect unfed + in_cups + flying + fallen == show.plan.pattern.ball_count()
+    expect fallen == dropped.size
+    expect show.score.throws == show.score.catches + flying + fallen + put_back
 
     after = show.world.encoders(show.now)
     elapsed = after.now - before.now
@@ -465,9 +465,9 @@ fn expect_plain_refills(setup: Setup) -> Int {
     put_backs += show.put_backs_until(show.now + setup.plan.machine.beat * 250)
     plain.run_until(show.now)
     expect put_backs == plain.put_backs
-    Tally { held, flying, .. } = plain.world.balls.tally()
-    expect show.tally()
-      == Tally { held: held + plain.feeder.returned.size, flying, dropped: plain.tray.size }
+    Census { unfed, in_cups, flying, .. } = plain.world.balls.census()
+    held = unfed + in_cups + plain.feeder.returned.size
+    expect show.tally() == Tally { held, flying, dropped: plain.tray.size }
   }
 
   expect show.controller.beat == setup.beats and show.score.put_back == put_backs.size

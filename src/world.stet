@@ -148,8 +148,8 @@ pub fn World.step(edit self, deadline: Micros) -> (Micros, Happening)? {
   claim if result is some((time, _)) { time <= deadline }
 
   // No ball falls unless the result says so.
-  claim @balls.dropped
-    == old @balls.dropped + if result is some((_, happening)) { balls_lost(happening) } else { [] }
+  claim @balls.fallen
+    == old @balls.fallen + if result is some((_, happening)) { balls_lost(happening) } else { [] }
 
   if (try @agenda.peek()).time > deadline { return none }
   event = try @agenda.pop(is_sooner)

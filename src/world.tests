@@ -35,11 +35,11 @@ test "a ball breaks each beam twice, and falls back into a cup that waits" {
 }
 
 test "a ball goes in only if all of it is over the mouth" {
-  for (shift, dropped) in [(19_900, 0), (-19_900, 0), (20_100, 1), (-20_100, 1)] {
+  for (shift, fallen) in [(19_900, 0), (-19_900, 0), (20_100, 1), (-20_100, 1)] {
     var world = after_a_kick(perfect)
     world.slide(:left, Stroke { cruise: shift * 10, turn_after: 100_000, finish: 0 }, 0)
     _ = world.play_out()
-    expect world.balls.tally() == balls.Tally { held: 2 - dropped, flying: 0, dropped }
+    expect world.balls.census() == balls.Census { unfed: 1, in_cups: 1 - fallen, flying: 0, fallen }
   }
 }
 
@@ -67,7 +67,7 @@ test "in every short pattern, an empty cup catches a ball just if it ever throws
         world.slide(throwers[0], Stroke { cruise: across, turn_after: 5000, finish: 0 }, 0)
         _ = world.kick(throwers[0], one_second_kick, 0, 5000)
         _ = world.play_out()
-        expect world.balls.dropped.is_empty() == throwers.has(cup)
+        expect world.balls.fallen.is_empty() == throwers.has(cup)
       }
     }
   }
@@ -82,7 +82,7 @@ test "balls that collide are dropped, and break no more beams" {
   happenings = world.play_out()
   expect happenings[0] is (time, :collided(_, _)) and units.ms(time) == "690"
   expect happenings.size == 1 + 2 * 3
-  expect world.balls.tally().dropped == 2
+  expect world.balls.census().fallen == 2
 }
 
 test "a ball is reported by just the beams that it broke before it collided" {
