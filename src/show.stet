@@ -5,12 +5,11 @@ part proofs/show
 import ./balls { Airborne, Ball, Census }
 import ./conditions { Conditions }
 import ./controller { Controller, feeds }
-import ./drops { Belief, Cause, Drop, Miss, Mishap }
-import ./flight { Flight }
+import ./drops { Drop }
+import ./evidence { Evidence }
 import ./pattern { Beat, Cup, cup_on, never_throws }
-import ./plan { Plan, intended_flight }
+import ./plan { Plan }
 import ./score { Catch, Outcome, PutBack, Score }
-import ./stand_in { StandIn }
 import ./strokes
 import ./tray { Refill, Tray }
 import ./units { Microns, Micros, Velocity }
@@ -23,10 +22,6 @@ pub type BeatCount = Int where 1 <= it <= 1_000_000_000
 // have rolled back, so a ball that has fallen is only dropped while it's still down.
 pub data Tally { held: Size, flying: Size, dropped: Size }
 
-// What's remembered about a ball's latest throw, in case it's dropped. `unrushed` is the flight
-// that the same kick would have given it at the end of the planned stroke.
-type ThrowNote { thrown_on: Beat, unrushed: Flight, is_mixed_up: Bool = false }
-
 pub type Show {
   pub readonly plan: Plan,
   pub readonly world: World,
@@ -35,8 +30,7 @@ pub type Show {
   pub readonly score: Score = Score {},
   pub readonly now: Micros = 0,
   end: Micros,
-  notes: List<ThrowNote?>,
-  stand_ins: [StandIn; 2],   // By cup.
+  evidence: Evidence,
   orders: List<Order> = [],  // This is empty between events, and is kept to save allocating.
 }
   // Balls proves that those held, flying and fallen add up to this total.
@@ -81,11 +75,7 @@ pub fn Show.new(
     controller: Controller(plan, conditions),
     tray: Tray(refill, plan.machine.beat),
     end: plan.machine.throw_time(beats - 1),
-    notes: List.filled(plan.pattern.ball_count(), none),
-    stand_ins: [
-      StandIn(plan.machine.catch_point(:left)),
-      StandIn(plan.machine.catch_point(:right)),
-    ],
+    evidence: Evidence(plan),
   }
 }
 
@@ -165,29 +155,21 @@ fn Show.react(edit self, happening: Happening, observe: fn(Outcome)) {
   prove every cup: Cup { @has_kept_safe(cup) } by { kept_safe(self, cup) }
   match happening {
     :beam_broken(beam, stamp, thrown_on) => {
-      if @signal(:beam_broken(beam, stamp)) is some(credited) and credited != thrown_on {
-        for edit note in @notes {
-          if edit note is some(throw) and throw.thrown_on == credited { throw.is_mixed_up = true }
-        }
-      }
+      credited = @signal(:beam_broken(beam, stamp))
+      @evidence.note_report(thrown_on, credited)
     }
     :caught(airborne, cup, off_center) => {
-      off_plan = (airborne.flight.landing_point() - @plan.machine.catch_point(cup)).abs()
-      caught = Catch { airborne, time: @now, cup, off_plan, off_center }
-      @score.add_catch(caught, @plan.machine.catch_radius())
-      observe(:caught(caught))
+      @record_catch(airborne, cup, off_center, observe)
       _ = @signal(:cup_loaded(cup))
     }
     :missed(airborne) => {
-      miss = @examine(airborne)
-      @record_drop(airborne, drops.diagnose_miss(miss, @plan.machine), :missed(miss), observe)
+      drop = @evidence.explain_miss(airborne, @world.balls, @world.encoders(@now), @controller)
+      @record_drop(drop, observe)
     }
-    :collided(first, second) => {
-      cause =
-        drops.diagnose_collision(@note_on(first).unrushed, @note_on(second).unrushed, @plan.machine)
-      height = first.flight.position_at(@now).y
-      @record_drop(first, cause, :hit(second.ball, height), observe)
-      @record_drop(second, cause, :hit(first.ball, height), observe)
+    :collided(earlier, later) => {
+      (first, second) = @evidence.explain_collision(earlier, later, @plan.machine, @now)
+      @record_drop(first, observe)
+      @record_drop(second, observe)
     }
   }
 
@@ -291,7 +273,7 @@ fn Show.obey(edit self, beat: Beat) {
 
     match @orders[at] {
       :slide(cup, stroke, target) => {
-        if target is some(place) { @stand_ins[Int(cup)].send(place, @now) }
+        if target is some(place) { @evidence.note_errand(cup, place, @now) }
         spec before = self
         @world.slide(cup, stroke, @now)
         proof obeyed_a_stroke(before, self, at, cup, stroke)
@@ -316,62 +298,26 @@ fn Show.kick(edit self, cup: Cup, up: Velocity, beat: Beat) {
   claim @world.slides == old @world.slides and @world.balls.fallen == old @world.balls.fallen
 
   release = @world.encoders(@now).of(cup)
-  Airborne { ball, flight, .. } = @world.kick(cup, up, beat, @now)
+  airborne = @world.kick(cup, up, beat, @now)
   @score.throws += 1
-  @stand_ins[Int(cup)].take_over(release, @now)
-
-  planned = intended_flight(@plan.pattern, @plan.machine, beat).release()
-  unrushed = if strokes.is_close(release, planned) {
-    flight
-  } else {
-    Flight {
-      ..flight,
-      from: planned.position,
-      across: flight.across - release.velocity + planned.velocity,
-    }
-  }
-
-  @notes[ball] = ThrowNote { thrown_on: beat, unrushed }
+  @evidence.note_kick(cup, release, airborne, @plan)
 }
 
-fn Show.note_on(self, airborne: Airborne) -> ThrowNote {
-  @notes[airborne.ball] else panic("every throw is noted")
-}
-
-fn Show.due_beat(self, airborne: Airborne) -> Beat {
-  airborne.thrown_on + @plan.pattern.throw_on(airborne.thrown_on)
-}
-
-fn Show.examine(self, airborne: Airborne) -> Miss {
-  due = @due_beat(airborne)
-  cup = cup_on(due)
-  note = @note_on(airborne)
-  is_cup_full = @world.balls.in_cup(cup) is not none
-  Miss {
-    due,
-    landing_point: airborne.flight.landing_point(),
-    unrushed_landing: note.unrushed.landing_point(),
-    cup_position: @world.encoders(@now).of(cup).position,
-    strongest_position: if is_cup_full { none } else { @stand_ins[Int(cup)].position_at(@now) },
-    is_cup_full,
-    cup_beat: @controller.next_beat(cup),
-    belief: @controller.track_due(due).map(track => Belief {
-      landing_point: track.estimate.flight.landing_point(),
-      sightings: track.sightings,
-    }),
-    is_mixed_up: note.is_mixed_up,
-  }
-}
-
-fn Show.record_drop(
+fn Show.record_catch(
   edit self,
   airborne: Airborne,
-  cause: Cause,
-  mishap: Mishap,
+  cup: Cup,
+  off_center: Microns,
   observe: fn(Outcome),
 ) {
-  drop = Drop { airborne, time: @now, cause, mishap }
+  off_plan = (airborne.flight.landing_point() - @plan.machine.catch_point(cup)).abs()
+  caught = Catch { airborne, time: @now, cup, off_plan, off_center }
+  @score.add_catch(caught, @plan.machine.catch_radius())
+  observe(:caught(caught))
+}
+
+fn Show.record_drop(edit self, drop: Drop, observe: fn(Outcome)) {
   @tray.add(drop)
-  @score.add_drop(cause)
+  @score.add_drop(drop.cause)
   observe(:dropped(drop))
 }

@@ -1,4 +1,6 @@
 import ./drawn { Setup }
+import ./drops { Cause }
+import ./evidence { balls_thrown }
 import ./machine { Machine }
 import ./plain_show { PlainShow }
 
@@ -491,7 +493,7 @@ test "strays don't upset a refill, and no new ball is kept in the feeder by one"
 
     var show = setup.show()
     show.finish(_ => {})
-    expect show.notes.all(note => note is not none)
+    expect balls_thrown(show.evidence) == plan.pattern.ball_count()
   }
 
   expect put_back > 0
@@ -510,7 +512,7 @@ test "no ball is put back while one that missed its opening beat is waiting" (se
   for beat in 0..setup.beats {
     called_for += Int(setup.plan.pattern.needs_new_ball(beat))
     if show.put_backs_until(setup.plan.machine.catch_time(beat)).is_empty() { continue }
-    expect show.notes.count(note => note is not none) == called_for
+    expect balls_thrown(show.evidence) == called_for
   }
 }
 
