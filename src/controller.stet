@@ -25,7 +25,7 @@ pub type Controller {
   conditions: Conditions,
   beams: List<Beam>,
   pub readonly beat: Beat = 0,  // The beat whose throw is next.
-  has_beat_begun: Bool = false,
+  pub readonly has_beat_begun: Bool = false,
   // Balls that the pattern has called for, and that are still in the feeder.
   pub readonly unfed: Size = 0,
   cups: [CupState; 2],

@@ -1,5 +1,6 @@
-// Runs the world and the controller together, and keeps the score. This is the only module that
-// sees both, and all that it passes to the controller is signals and encoder readings.
+// Joins the world to the controller, and passes what happens on to the score, the tray and the
+// evidence. The controller gets only encoder readings and signals. `react` decides which signal an
+// event gives, and the only others are a cup's switch as the feeder fills it.
 part proofs/show
 
 import ./balls { Airborne, Ball, Census }
@@ -124,11 +125,14 @@ pub fn Show.run_until(edit self, time: Micros, observe: fn(Outcome)) {
       @react(happening, observe)
     } else if alarm <= deadline {
       @now = alarm
-      beat = @controller.beat
+      (beat, is_beginning) = (@controller.beat, not @controller.has_beat_begun)
       prove every cup: Cup { @has_kept_safe(cup) } by { kept_safe(self, cup) }
       @controller.wake(@world.encoders(alarm), edit @orders)
       @obey(beat)
-      if alarm == @plan.machine.catch_time(beat) and @can_refill(beat) { @put_back(beat, observe) }
+
+      // The alarm goes twice a beat, as it begins and for its throw. The feeder acts at the first,
+      // so that a returned ball is in the cup for the whole throw stroke, as a caught one is.
+      if is_beginning and @can_refill(beat) { @put_back(beat, observe) }
     } else {
       @now = deadline
       return
@@ -136,6 +140,7 @@ pub fn Show.run_until(edit self, time: Micros, observe: fn(Outcome)) {
   }
 }
 
+// Tells the controller what its sensors would, and records the rest.
 fn Show.react(edit self, happening: Happening, observe: fn(Outcome)) {
   proved require @is_under_control()
 
