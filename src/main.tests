@@ -3,32 +3,41 @@ import random
 import extra/tui
 import server/scenarios { CommandResult, run_command, start_command }
 import ./drawn
+import ./plan { plan_for }
 
-fn with_tool(scene: fn()) { scenarios.run(main, autostart: false, scene) }
+with scenarios
 
-fn refusal(message: Str) -> CommandResult {
+pub fn with_tool(scene: fn()) { scenarios.run(main, autostart: false, scene) }
+
+// Runs one command to its end.
+pub fn juggler(arguments: Str) -> CommandResult {
+  var result = CommandResult {}
+  with_tool(() => { result = run_command(arguments) })
+  result
+}
+
+// How a command ends if it succeeds, and prints just this.
+pub fn printed(output: Str) -> CommandResult { CommandResult { stdout: output } }
+
+pub fn refusal(message: Str) -> CommandResult {
   CommandResult { exit_code: 1, stderr: "juggler: {message}\n" }
 }
 
-test "a pattern that lands two balls in one cup is rejected" with scenarios {
-  with_tool(() => {
-    expect run_command("plan 43")
-      == refusal("the balls thrown on beats 1 and 2 both land in the left cup on beat 5")
-  })
+test "a pattern that lands two balls in one cup is rejected" {
+  expect juggler("plan 43")
+    == refusal("the balls thrown on beats 1 and 2 both land in the left cup on beat 5")
 }
 
-test "the other patterns that can't be juggled are rejected too" with scenarios {
-  with_tool(() => {
-    expect run_command("run 30")
-      == refusal("the ball thrown on beat 1 lands on beat 4, where a 0 says that the cup is empty")
-    expect run_command("watch 00") == refusal("the pattern has no balls in it")
-    expect run_command("compare 3+3")
-      == refusal("'+' isn't a throw. Write 0 to 9, or a to z for 10 to 35")
-  })
+test "the other patterns that can't be juggled are rejected too" {
+  expect juggler("run 30")
+    == refusal("the ball thrown on beat 1 lands on beat 4, where a 0 says that the cup is empty")
+  expect juggler("watch 00") == refusal("the pattern has no balls in it")
+  expect juggler("compare 3+3")
+    == refusal("'+' isn't a throw. Write 0 to 9, or a to z for 10 to 35")
 }
 
-test "the plan for a three-ball cascade" with scenarios {
-  expected = """
+test "the plan for a three-ball cascade" {
+  expect juggler("plan 3") == printed("""
     Pattern 3: 3 balls, 320 ms a beat, slides of 2000 mm/s and 20 m/s²
 
     beat  cup    stroke   motor (mm/s)                   ms  then
@@ -41,30 +50,22 @@ test "the plan for a three-ball cascade" with scenarios {
     With perfect throws, 10 m/s² would be enough. Catching bad ones takes more.
     The balls thrown on beats 1 and 2 pass closest, with 129 mm to spare.
 
-    """
-  with_tool(() => {
-    expect run_command("plan 3") == CommandResult { stdout: expected }
-  })
+    """)
 }
 
-test "motors that are too weak are refused, with what it would take" with scenarios {
-  with_tool(() => {
-    expect run_command("plan 441") == refusal("the throw on beat 3 needs --speed 4375")
-    expect run_command("plan 3 --accel 9") == refusal(
-      "the left cup can't finish its throw stroke in time on beat 1. It takes --accel 10"
-    )
-    expect run_command("plan 3 --accel 10").exit_code == 0
-  })
+test "motors that are too weak are refused, with what it would take" {
+  expect juggler("plan 441") == refusal("the throw on beat 3 needs --speed 4375")
+  expect juggler("plan 3 --accel 9")
+    == refusal("the left cup can't finish its throw stroke in time on beat 1. It takes --accel 10")
+  expect juggler("plan 3 --accel 10").exit_code == 0
 }
 
-test "a machine that can't be built is a usage error" with scenarios {
-  with_tool(() => {
-    expect run_command("plan 3 {each("--beat 0", "--ball 80", "--carry 260")}").exit_code == 2
-  })
+test "a machine that can't be built is a usage error" {
+  expect juggler("plan 3 {each("--beat 0", "--ball 80", "--carry 260")}").exit_code == 2
 }
 
-test "a run lists each drop with its cause, and then the score" with scenarios {
-  expected = """
+test "a run lists each drop with its cause, and then the score" {
+  expect juggler("run 3 --blind") == printed("""
     Pattern 3: 3 balls, 320 ms a beat, slides of 2000 mm/s and 20 m/s²
     Kicks off by up to 1.0%, no beams
 
@@ -79,63 +80,49 @@ test "a run lists each drop with its cause, and then the score" with scenarios {
     Reach     up to 16 mm from the planned catching point
     Balls     0 held + 0 flying + 3 dropped = 3
 
-    """
-  with_tool(() => {
-    expect run_command("run 3 --blind") == CommandResult { stdout: expected }
-  })
+    """)
 }
 
-test "the log has a line for each catch, and the seed chooses the errors" with scenarios {
-  with_tool(() => {
-    log = run_command("run 3 --log --beats 8").stdout
-    expect log.count("caught") == 5
-    expect log.contains(
-      "0.961 s  ball 1, the 3 on beat 1: caught right, 6 mm off plan and 0.6 mm off center"
-    )
-    expect run_command("run 3 --log --beats 8 --seed 1").stdout == log
-    expect run_command("run 3 --log --beats 8 --seed 2").stdout != log
-  })
+test "the log has a line for each catch, and the seed chooses the errors" {
+  log = juggler("run 3 --log --beats 8").stdout
+  expect log.count("caught") == 5
+  expect log.contains(
+    "0.961 s  ball 1, the 3 on beat 1: caught right, 6 mm off plan and 0.6 mm off center"
+  )
+  expect juggler("run 3 --log --beats 8 --seed 1").stdout == log
+  expect juggler("run 3 --log --beats 8 --seed 2").stdout != log
 }
 
-test "balls that are still in the feeder count as held" with scenarios {
-  with_tool(() => {
-    expect run_command("run 5 --beats 1").stdout.ends_with("4 held + 1 flying + 0 dropped = 5\n")
-  })
+test "balls that are still in the feeder count as held" {
+  expect juggler("run 5 --beats 1").stdout.ends_with("4 held + 1 flying + 0 dropped = 5\n")
 }
 
-test "the user's own beams replace the usual ones" with scenarios {
-  with_tool(() => {
-    // Level beams can't tell how far across a ball is going.
-    level = run_command("run 3 --beam 200:200 --beam 400:400 --beats 2000").stdout
-    expect level.contains("beams at 200:200 400:400 mm") and level.count("DROPPED, misjudged") == 3
-    expect run_command(
-      "run 3 {each("--beam 200", "--beam 200:200 --blind", "--throw-error 21")}"
-    ).exit_code == 2
-  })
+test "the user's own beams replace the usual ones" {
+  // Level beams can't tell how far across a ball is going.
+  level = juggler("run 3 --beam 200:200 --beam 400:400 --beats 2000").stdout
+  expect level.contains("beams at 200:200 400:400 mm") and level.count("DROPPED, misjudged") == 3
+  expect juggler(
+    "run 3 {each("--beam 200", "--beam 200:200 --blind", "--throw-error 21")}"
+  ).exit_code == 2
 }
 
-test "watching a show doesn't change it" with scenarios {
-  with_tool(() => {
-    options = "3 --beats 12 --blind --throw-error 3"
-    (_, some(ending)) = run_command("run {options}").stdout.cut_text("\n\n") else panic("no report")
-    expect ending.contains("DROPPED")
-    expect run_command("watch {options}").stdout.ends_with(ending)
-  })
+test "watching a show doesn't change it" {
+  options = "3 --beats 12 --blind --throw-error 3"
+  (_, some(ending)) = juggler("run {options}").stdout.cut_text("\n\n") else panic("no report")
+  expect ending.contains("DROPPED")
+  expect juggler("watch {options}").stdout.ends_with(ending)
 }
 
-test "every fallen ball is printed once, however the show is seen" with scenarios {
-  with_tool(() => {
-    output = run_command("{each("run", "run --log", "watch")} 5 --blind --throw-error 3").stdout
-    expect output.ends_with("0 held + 0 flying + 5 dropped = 5\n")
-    drops = output.lines().filter(line => line.contains("DROPPED"))
-    for ball in 1..=5 {
-      expect drops.count(line => line.contains("s  ball {ball},")) == 1
-    }
-  })
+test "every fallen ball is printed once, however the show is seen" {
+  output = juggler("{each("run", "run --log", "watch")} 5 --blind --throw-error 3").stdout
+  expect output.ends_with("0 held + 0 flying + 5 dropped = 5\n")
+  drops = output.lines().filter(line => line.contains("DROPPED"))
+  for ball in 1..=5 {
+    expect drops.count(line => line.contains("s  ball {ball},")) == 1
+  }
 }
 
-test "in a terminal, each frame replaces the last, and the show takes its real time"
-    with scenarios {
+test "in a terminal, each frame replaces the last, and the show takes its real time" {
   with_tool(() => {
     start = Clock.monotonic()
     juggler = start_command("watch 3 --beats 4 --slow 2", has_terminal: true)
@@ -150,61 +137,45 @@ test "in a terminal, each frame replaces the last, and the show takes its real t
   })
 }
 
-test "a comparison names the weakest motor that never dropped, and seeds to replay" with scenarios {
-  with_tool(() => {
-    output = run_command("compare 3 --throw-error 3 --shows 10 --accel 17").stdout
-    rows = output.lines()[5..11].map(line => line.words().list())
-    expect rows.map(row => row[0]) == ["10", "13", "15", "17", "20", "30"]
-    expect output.ends_with("never dropped a ball has 13 m/s².\n")
-    expect run_command("run 3 --throw-error 3 --accel 10 --seed {rows[0][4]}").stdout
-      .contains("DROPPED")
-  })
+test "a comparison names the weakest motor that never dropped, and seeds to replay" {
+  output = juggler("compare 3 --throw-error 3 --shows 10 --accel 17").stdout
+  rows = output.lines()[5..11].map(line => line.words().list())
+  expect rows.map(row => row[0]) == ["10", "13", "15", "17", "20", "30"]
+  expect output.ends_with("never dropped a ball has 13 m/s².\n")
+  expect juggler("run 3 --throw-error 3 --accel 10 --seed {rows[0][4]}").stdout.contains("DROPPED")
 }
 
-test "a comparison says so if no motor helps" with scenarios {
-  with_tool(() => {
-    expect run_command("compare 3 --blind --shows 3 --accel 1").stdout
-      .ends_with("All of these motors dropped balls.\n")
-    expect run_command("compare 441") == refusal("the throw on beat 3 needs --speed 4375")
-  })
+test "a comparison says so if no motor helps" {
+  expect juggler("compare 3 --blind --shows 3 --accel 1").stdout
+    .ends_with("All of these motors dropped balls.\n")
+  expect juggler("compare 441") == refusal("the throw on beat 3 needs --speed 4375")
 }
 
-test "a plan warns of balls that collide even when they're thrown perfectly" with scenarios {
-  with_tool(() => {
-    expect run_command("plan 423").stdout.contains("collide in the air")
-    expect run_command("run 423 --throw-error 0").stdout.count("DROPPED, collision") == 2
-  })
+test "a plan warns of balls that collide even when they're thrown perfectly" {
+  expect juggler("plan 423").stdout.contains("collide in the air")
+  expect juggler("run 423 --throw-error 0").stdout.count("DROPPED, collision") == 2
 }
 
-test "the motor that a plan calls enough for perfect throws keeps them in place" with scenarios {
-  with_tool(() => {
-    // At 21 m/s², each throw stroke would end 0.7 mm short.
-    options = "4 --beat 278 --ball 79"
-    expect run_command("plan {options} --accel 30").stdout.contains("22 m/s² would be enough")
-    expect run_command("run {options} --accel 21 --throw-error 0 --beats 1000").exit_code == 1
-    expect run_command("run {options} --accel 22 --throw-error 0 --beats 1000").stdout.ends_with(
-      "up to 0 mm from the planned catching point\nBalls     0 held + 4 flying + 0 dropped = 4\n"
-    )
-  })
+test "the motor that a plan calls enough for perfect throws keeps them in place" {
+  // At 21 m/s², each throw stroke would end 0.7 mm short.
+  options = "4 --beat 278 --ball 79"
+  expect juggler("plan {options} --accel 30").stdout.contains("22 m/s² would be enough")
+  expect juggler("run {options} --accel 21 --throw-error 0 --beats 1000").exit_code == 1
+  expect juggler("run {options} --accel 22 --throw-error 0 --beats 1000").stdout.ends_with(
+    "up to 0 mm from the planned catching point\nBalls     0 held + 4 flying + 0 dropped = 4\n"
+  )
 }
 
-test "rounding can let one motor follow a plan that a stronger one can't" with scenarios {
-  with_tool(() => {
-    // These slides are only just fast enough. 499 m/s² works, and 500 doesn't.
-    marginal = "4 --beat 260 --dwell 45 --carry 30 --speed 259"
-    expect run_command("plan {marginal} --accel 499").stdout.contains("499 m/s² would be enough")
-    expect run_command("compare {marginal} --shows 1").exit_code == 0
+test "rounding can let one motor follow a plan that a stronger one can't" {
+  // These slides are only just fast enough. 499 m/s² works, and 500 doesn't.
+  marginal = "4 --beat 260 --dwell 45 --carry 30 --speed 259"
+  expect juggler("plan {marginal} --accel 499").stdout.contains("499 m/s² would be enough")
+  expect juggler("compare {marginal} --shows 1").exit_code == 0
 
-    // Here 32 and 64 work, and 33, 40 and 48 don't.
-    output = run_command("compare 2 --beat 50 --dwell 38 --carry 0 --speed 8 --accel 33 --shows 1")
-    expect output.exit_code == 0
-    expect output.stdout.lines()[5..7].map(line => line.words().first()) == ["32", "64"]
-  })
-}
-
-fn can_follow(rhythm: Pattern, machine: Machine) -> Bool {
-  _ = Plan(rhythm, machine) catch _ { return false }
-  true
+  // Here 32 and 64 work, and 33, 40 and 48 don't.
+  output = juggler("compare 2 --beat 50 --dwell 38 --carry 0 --speed 8 --accel 33 --shows 1")
+  expect output.exit_code == 0
+  expect output.stdout.lines()[5..7].map(line => line.words().first()) == ["32", "64"]
 }
 
 // Its slides are barely fast enough for the strongest motor, so rounding decides which others work.
@@ -218,56 +189,50 @@ fn marginal_machine(rhythm: Pattern, seed: u64) -> Machine {
     accel: 500,
   }
 
-  while not can_follow(rhythm, machine) { machine.speed += 1 }
+  while plan_for(rhythm, machine) is none { machine.speed += 1 }
   machine
 }
 
-test "the commands agree with trying every motor in turn" (seed: u64) with scenarios {
+test "the commands agree with trying every motor in turn" (seed: u64) {
   rhythm = pattern.parse("2")
-  with_tool(() => {
-    for offset in 0..10 {
-      machine = marginal_machine(rhythm, seed +% u64(offset))
-      Machine { beat, dwell, carry, speed, .. } = machine
-      options = "2 --beat {beat} --dwell {dwell} --carry {carry} --speed {speed}"
-      working = List
-        .filled_by(500, below => below + 1)
-        .filter(accel => can_follow(rhythm, Machine { ..machine, accel }))
-      expect run_command("plan {options} --accel 500").stdout
-        .contains("throws, {working[0]} m/s² would be enough")
+  for offset in 0..10 {
+    machine = marginal_machine(rhythm, seed +% u64(offset))
+    Machine { beat, dwell, carry, speed, .. } = machine
+    options = "2 --beat {beat} --dwell {dwell} --carry {carry} --speed {speed}"
+    working = List
+      .filled_by(500, below => below + 1)
+      .filter(accel => plan_for(rhythm, Machine { ..machine, accel }) is not none)
+    expect juggler("plan {options} --accel 500").stdout
+      .contains("throws, {working[0]} m/s² would be enough")
 
-      own = min(working[0] + 1, 500)
-      output = run_command("compare {options} --accel {own} --shows 1 --beats 3")
-      expect output.exit_code == 0
-      tried = output.stdout.lines()[5..].filter_map(line => line.words().first()?.to_int())
-      expect tried[0] == working[0] and tried.all(accel => working.has(accel))
-      expect tried.has(own) == working.has(own)
-    }
-  })
+    own = min(working[0] + 1, 500)
+    output = juggler("compare {options} --accel {own} --shows 1 --beats 3")
+    expect output.exit_code == 0
+    tried = output.stdout.lines()[5..].filter_map(line => line.words().first()?.to_int())
+    expect tried[0] == working[0] and tried.all(accel => working.has(accel))
+    expect tried.has(own) == working.has(own)
+  }
 }
 
-test "a ball whose turn was taken by a stray still leaves the feeder" with scenarios {
-  with_tool(() => {
-    // The first ball comes down late, and is still in the cup on the beat that calls for the
-    // second.
-    machine = "--beat 200 --dwell 10 --carry 20 --speed 20000 --accel 500"
-    output = run_command("run 2015 {machine} --throw-error 10 --seed 6").stdout
-    expect output.ends_with("0 held + 0 flying + 2 dropped = 2\n")
-    expect not output.contains("Lasted    200 beats")
-  })
+test "a ball whose turn was taken by a stray still leaves the feeder" {
+  // The first ball comes down late, and is still in the cup on the beat that calls for the
+  // second.
+  machine = "--beat 200 --dwell 10 --carry 20 --speed 20000 --accel 500"
+  output = juggler("run 2015 {machine} --throw-error 10 --seed 6").stdout
+  expect output.ends_with("0 held + 0 flying + 2 dropped = 2\n")
+  expect not output.contains("Lasted    200 beats")
 }
 
-test "a show is clean if no ball fell, even if one went astray" with scenarios {
-  with_tool(() => {
-    // Every ball of a 4 is meant for the cup that threw it, and the left one throws on beat 3.
-    machine = "--beat 200 --carry 0 --width 400 --cup 380 --ball 10 --speed 20000 --accel 500"
-    options = "4 {machine} --throw-error 20 --beats 7 --seed 3"
-    expect run_command("run {options} --log").stdout.contains("the 4 on beat 3: caught right")
-    expect run_command("compare {options} --shows 1").stdout.contains(" 500          1/1 ")
-  })
+test "a show is clean if no ball fell, even if one went astray" {
+  // Every ball of a 4 is meant for the cup that threw it, and the left one throws on beat 3.
+  machine = "--beat 200 --carry 0 --width 400 --cup 380 --ball 10 --speed 20000 --accel 500"
+  options = "4 {machine} --throw-error 20 --beats 7 --seed 3"
+  expect juggler("run {options} --log").stdout.contains("the 4 on beat 3: caught right")
+  expect juggler("compare {options} --shows 1").stdout.contains(" 500          1/1 ")
 }
 
-test "a kick limit that just covers the plan leaves the show as it is" with scenarios {
-  expected = """
+test "a kick limit that just covers the plan leaves the show as it is" {
+  expect juggler("run 3 --kick 3609") == printed("""
     Pattern 3: 3 balls, 320 ms a beat, slides of 2000 mm/s and 20 m/s²
     Kicks off by up to 1.0%, beams at 99:431 431:99 265:597 597:265 mm
 
@@ -278,14 +243,12 @@ test "a kick limit that just covers the plan leaves the show as it is" with scen
     Reach     up to 25 mm from the planned catching point
     Balls     0 held + 3 flying + 0 dropped = 3
 
-    """
-  with_tool(() => {
-    expect run_command("run 3 --kick 3609") == CommandResult { stdout: expected }
-  })
+    """)
 }
 
-test "with the strongest motor and low beams, the predictions are late" with scenarios {
-  expected = """
+test "with the strongest motor and low beams, the predictions are late" {
+  arguments = "run 3 --throw-error 3 --beam 20:60 --beam 60:20 --speed 20000 --accel 500"
+  expect juggler(arguments) == printed("""
     Pattern 3: 3 balls, 320 ms a beat, slides of 20000 mm/s and 500 m/s²
     Kicks off by up to 3.0%, beams at 20:60 60:20 mm
 
@@ -300,16 +263,11 @@ test "with the strongest motor and low beams, the predictions are late" with sce
     Reach     up to 29 mm from the planned catching point
     Balls     0 held + 0 flying + 3 dropped = 3
 
-    """
-  with_tool(() => {
-    expect run_command("run 3 --throw-error 3 --beam 20:60 --beam 60:20 --speed 20000 --accel 500")
-      == CommandResult { stdout: expected }
-  })
+    """)
 }
 
-test "a weaker motor is blamed for just the drops that the strongest would have saved"
-    with scenarios {
-  expected = """
+test "a weaker motor is blamed for just the drops that the strongest would have saved" {
+  expect juggler("run 3 --throw-error 3 --beam 20:60 --beam 60:20") == printed("""
     Pattern 3: 3 balls, 320 ms a beat, slides of 2000 mm/s and 20 m/s²
     Kicks off by up to 3.0%, beams at 20:60 60:20 mm
 
@@ -324,15 +282,11 @@ test "a weaker motor is blamed for just the drops that the strongest would have 
     Reach     up to 25 mm from the planned catching point
     Balls     0 held + 0 flying + 3 dropped = 3
 
-    """
-  with_tool(() => {
-    expect run_command("run 3 --throw-error 3 --beam 20:60 --beam 60:20")
-      == CommandResult { stdout: expected }
-  })
+    """)
 }
 
-test "with higher beams, the same motor is to blame" with scenarios {
-  expected = """
+test "with higher beams, the same motor is to blame" {
+  expect juggler("run 3 --throw-error 3 --beam 50:150 --beam 150:50") == printed("""
     Pattern 3: 3 balls, 320 ms a beat, slides of 2000 mm/s and 20 m/s²
     Kicks off by up to 3.0%, beams at 50:150 150:50 mm
 
@@ -347,15 +301,11 @@ test "with higher beams, the same motor is to blame" with scenarios {
     Reach     up to 33 mm from the planned catching point
     Balls     0 held + 0 flying + 3 dropped = 3
 
-    """
-  with_tool(() => {
-    expect run_command("run 3 --throw-error 3 --beam 50:150 --beam 150:50")
-      == CommandResult { stdout: expected }
-  })
+    """)
 }
 
-test "each drop is judged from its own cup's last kick" with scenarios {
-  expected = """
+test "each drop is judged from its own cup's last kick" {
+  expect juggler("run 3 --throw-error 3 --beam 100:200 --beam 200:100 --beam 20:20") == printed("""
     Pattern 3: 3 balls, 320 ms a beat, slides of 2000 mm/s and 20 m/s²
     Kicks off by up to 3.0%, beams at 100:200 200:100 20:20 mm
 
@@ -370,15 +320,11 @@ test "each drop is judged from its own cup's last kick" with scenarios {
     Reach     up to 67 mm from the planned catching point
     Balls     0 held + 0 flying + 3 dropped = 3
 
-    """
-  with_tool(() => {
-    expect run_command("run 3 --throw-error 3 --beam 100:200 --beam 200:100 --beam 20:20")
-      == CommandResult { stdout: expected }
-  })
+    """)
 }
 
-test "a ball that comes back to the cup that threw it is judged the same way" with scenarios {
-  expected = """
+test "a ball that comes back to the cup that threw it is judged the same way" {
+  expect juggler("run 40 --throw-error 2 --beam 30:90 --beam 90:30 --accel 30") == printed("""
     Pattern 40: 2 balls, 320 ms a beat, slides of 2000 mm/s and 30 m/s²
     Kicks off by up to 2.0%, beams at 30:90 90:30 mm
 
@@ -390,15 +336,13 @@ test "a ball that comes back to the cup that threw it is judged the same way" wi
     Catches   0, and a cup that stood still would have missed 0 of them
     Balls     0 held + 0 flying + 2 dropped = 2
 
-    """
-  with_tool(() => {
-    expect run_command("run 40 --throw-error 2 --beam 30:90 --beam 90:30 --accel 30")
-      == CommandResult { stdout: expected }
-  })
+    """)
 }
 
-test "a comparison counts late predictions apart from slow motors" with scenarios {
-  expected = """
+test "a comparison counts late predictions apart from slow motors" {
+  arguments =
+    "compare 3 --throw-error 3 --beam 20:60 --beam 60:20 --speed 20000 --accel 500 --shows 4"
+  expect juggler(arguments) == printed("""
     Pattern 3: 3 balls, 320 ms a beat, slides of 20000 mm/s
     Kicks off by up to 3.0%, beams at 20:60 60:20 mm
     4 shows of 200 beats for each motor
@@ -413,16 +357,11 @@ test "a comparison counts late predictions apart from slow motors" with scenario
 
     All of these motors dropped balls.
 
-    """
-  with_tool(() => {
-    expect run_command(
-      "compare 3 --throw-error 3 --beam 20:60 --beam 60:20 --speed 20000 --accel 500 --shows 4"
-    ) == CommandResult { stdout: expected }
-  })
+    """)
 }
 
-test "the comparison in README.md" with scenarios {
-  expected = """
+test "the comparison in README.md" {
+  expect juggler("compare 3 --throw-error 3") == printed("""
     Pattern 3: 3 balls, 320 ms a beat, slides of 2000 mm/s
     Kicks off by up to 3.0%, beams at 99:431 431:99 265:597 597:265 mm
     100 shows of 200 beats for each motor
@@ -436,22 +375,17 @@ test "the comparison in README.md" with scenarios {
 
     The weakest of these motors that never dropped a ball has 15 m/s².
 
-    """
-  with_tool(() => {
-    expect run_command("compare 3 --throw-error 3") == CommandResult { stdout: expected }
-  })
+    """)
 }
 
-test "a late prediction is named under the picture, and in the list after it" with scenarios {
-  with_tool(() => {
-    output = run_command("watch 3 --throw-error 3 --beam 20:60 --beam 60:20 --beats 5").stdout
-    expect output.contains("last drop: late prediction\n")
-    expect output.contains("ball 2, the 3 on beat 2: DROPPED, late prediction. It came down")
-  })
+test "a late prediction is named under the picture, and in the list after it" {
+  output = juggler("watch 3 --throw-error 3 --beam 20:60 --beam 60:20 --beats 5").stdout
+  expect output.contains("last drop: late prediction\n")
+  expect output.contains("ball 2, the 3 on beat 2: DROPPED, late prediction. It came down")
 }
 
-test "tuning a cascade finds a far weaker motor than the default setting needs" with scenarios {
-  expected = """
+test "tuning a cascade finds a far weaker motor than the default setting needs" {
+  expect juggler("tune 3") == printed("""
     Pattern 3: 3 balls, slides of 2000 mm/s and up to 20 m/s²
     Kicks off by up to 1.0%, under a ceiling of 2500 mm
     100 shows of 200 beats for each setting and motor
@@ -464,14 +398,11 @@ test "tuning a cascade finds a far weaker motor than the default setting needs" 
     Retest    100/100 clean from seed 101
     Watch     juggler watch 3 --beat 540 --dwell 75 --carry 125 --accel 3
 
-    """
-  with_tool(() => {
-    expect run_command("tune 3") == CommandResult { stdout: expected }
-  })
+    """)
 }
 
-test "a ceiling a millimeter too low rules the best setting out" with scenarios {
-  expected = """
+test "a ceiling a millimeter too low rules the best setting out" {
+  expect juggler("tune 3 --ceiling 1865") == printed("""
     Pattern 3: 3 balls, slides of 2000 mm/s and up to 20 m/s²
     Kicks off by up to 1.0%, under a ceiling of 1865 mm
     100 shows of 200 beats for each setting and motor
@@ -484,14 +415,11 @@ test "a ceiling a millimeter too low rules the best setting out" with scenarios 
     Retest    100/100 clean from seed 101
     Watch     juggler watch 3 --beat 420 --dwell 70 --carry 100 --accel 4
 
-    """
-  with_tool(() => {
-    expect run_command("tune 3 --ceiling 1865") == CommandResult { stdout: expected }
-  })
+    """)
 }
 
-test "a drop in the retest is reported, and doesn't change the answer" with scenarios {
-  expected = """
+test "a drop in the retest is reported, and doesn't change the answer" {
+  expect juggler("tune 4 --shows 10") == printed("""
     Pattern 4: 4 balls, slides of 2000 mm/s and up to 20 m/s²
     Kicks off by up to 1.0%, under a ceiling of 2500 mm
     10 shows of 200 beats for each setting and motor
@@ -504,13 +432,10 @@ test "a drop in the retest is reported, and doesn't change the answer" with scen
     Retest    9/10 clean from seed 11, first drop with seed 12
     Watch     juggler watch 4 --beat 420 --dwell 90 --carry 175 --accel 8
 
-    """
-  with_tool(() => {
-    expect run_command("tune 4 --shows 10") == CommandResult { stdout: expected }
-  })
+    """)
 }
 
-test "tune says so if nothing passes" with scenarios {
+test "tune says so if nothing passes" {
   expected = """
     Pattern 441: 3 balls, slides of 2000 mm/s and up to 20 m/s²
     Kicks off by up to 1.0%, under a ceiling of 2500 mm
@@ -520,14 +445,11 @@ test "tune says so if nothing passes" with scenarios {
     Motor     none found
 
     """
-  with_tool(() => {
-    expect run_command("tune 441") == CommandResult { exit_code: 1, stdout: expected }
-  })
+  expect juggler("tune 441") == CommandResult { exit_code: 1, stdout: expected }
 }
 
-test "a beat that's given is fixed even at its default, and a narrow machine has fewer carries"
-    with scenarios {
-  expected = """
+test "a beat that's given is fixed even at its default, and a narrow machine has fewer carries" {
+  expect juggler("tune 3 --beat 320 --width 400 --shows 20 --beats 100 --seed 7") == printed("""
     Pattern 3: 3 balls, slides of 2000 mm/s and up to 20 m/s²
     Kicks off by up to 1.0%, under a ceiling of 2500 mm
     20 shows of 100 beats for each setting and motor
@@ -540,16 +462,13 @@ test "a beat that's given is fixed even at its default, and a narrow machine has
     Retest    20/20 clean from seed 27
     Watch     juggler watch 3 --beat 320 --dwell 80 --carry 75 --accel 5 --beats 100 --seed 7 --width 400
 
-    """
-  with_tool(() => {
-    expect run_command("tune 3 --beat 320 --width 400 --shows 20 --beats 100 --seed 7")
-      == CommandResult { stdout: expected }
-  })
+    """)
 }
 
-test "tune keeps the user's beams, and a dwell and a carry that aren't on its lists"
-    with scenarios {
-  expected = """
+test "tune keeps the user's beams, and a dwell and a carry that aren't on its lists" {
+  arguments =
+    "tune 3 --beam 100:400 --beam 400:100 --throw-error 2 --carry 110 --dwell 72 --shows 5"
+  expect juggler(arguments) == printed("""
     Pattern 3: 3 balls, slides of 2000 mm/s and up to 20 m/s²
     Kicks off by up to 2.0%, under a ceiling of 2500 mm
     5 shows of 200 beats for each setting and motor
@@ -562,16 +481,11 @@ test "tune keeps the user's beams, and a dwell and a carry that aren't on its li
     Retest    5/5 clean from seed 6
     Watch     juggler watch 3 --beat 280 --dwell 72 --carry 110 --accel 11 --throw-error 2.0 --beam 100:400 --beam 400:100
 
-    """
-  with_tool(() => {
-    expect run_command(
-      "tune 3 --beam 100:400 --beam 400:100 --throw-error 2 --carry 110 --dwell 72 --shows 5"
-    ) == CommandResult { stdout: expected }
-  })
+    """)
 }
 
-test "tune can do without beams" with scenarios {
-  expected = """
+test "tune can do without beams" {
+  expect juggler("tune 3 --blind --beat 333 --throw-error 0.5 --shows 10") == printed("""
     Pattern 3: 3 balls, slides of 2000 mm/s and up to 20 m/s²
     Kicks off by up to 0.5%, under a ceiling of 2500 mm
     10 shows of 200 beats for each setting and motor
@@ -584,22 +498,16 @@ test "tune can do without beams" with scenarios {
     Retest    10/10 clean from seed 11
     Watch     juggler watch 3 --beat 333 --dwell 65 --carry 75 --accel 5 --throw-error 0.5 --blind
 
-    """
-  with_tool(() => {
-    expect run_command("tune 3 --blind --beat 333 --throw-error 0.5 --shows 10")
-      == CommandResult { stdout: expected }
-  })
+    """)
 }
 
-test "tune refuses shows too short for every throw to come down" with scenarios {
+test "tune refuses shows too short for every throw to come down" {
   (text, least) = each(("441", 6), ("144", 7), ("3", 4), ("33", 5), ("40", 5), ("04", 6))
   options = "{text} --beat 400 --dwell 40 --carry 150 --speed 4000 --accel 100 --throw-error 0"
-  with_tool(() => {
-    expect run_command("tune {text} --beats {least - 1}")
-      == refusal("it takes --beats {least} for every throw in the pattern to come down")
-    result = run_command("tune {options} --beats {least}")
-    expect result.stderr == "" and result.stdout.contains("Settings  1 in all")
-  })
+  expect juggler("tune {text} --beats {least - 1}")
+    == refusal("it takes --beats {least} for every throw in the pattern to come down")
+  result = juggler("tune {options} --beats {least}")
+  expect result.stderr == "" and result.stdout.contains("Settings  1 in all")
 }
 
 test "on any machine, the Watch line reads back as the very same show" (seed: u64, is_blind: Bool) {
@@ -623,7 +531,7 @@ fn option_names(help: Str) -> List<Text> {
   )
 }
 
-test "the Watch line has its options in the order of watch's help" with scenarios {
+test "the Watch line has its options in the order of watch's help" {
   machine = Machine { speed: 1, kick: 1, width: 601, cup: 81, ball: 41 }
   beam = [conditions.BeamEnds { left: 20, right: 20 }]
   unusual = Conditions { throw_error: 0, jitter: 0, miss: 0, delay: 0 }
@@ -634,35 +542,29 @@ test "the Watch line has its options in the order of watch's help" with scenario
   series = Series { conditions, beats: 9, first_seed: 9, shows: 1 }
   line = watch_arguments(pattern.parse("3"), machine, series)
   given = line.words().filter(word => word.starts_with("--")).map(word => "{word}")
-  with_tool(() => {
-    expect given[4..] == option_names(run_command("watch --help").stdout).filter(
-      name => not given[..4].has(name)
-        and name != unused
-        and name is not "--slow" | "--refill" | "--help"
-    )
-  })
+  expect given[4..] == option_names(juggler("watch --help").stdout).filter(
+    name => not given[..4].has(name)
+      and name != unused
+      and name is not "--slow" | "--refill" | "--help"
+  )
 }
 
-test "running the chosen setting by hand gives the shows that were counted" with scenarios {
-  with_tool(() => {
-    output = run_command("tune 4 --shows 10").stdout
-    (_, some(options)) = output.trim().cut_text("juggler watch ") else panic("no Watch line")
-    dropping = List
-      .filled_by(20, below => below + 1)
-      .filter(seed => run_command("run {options} --seed {seed}").stdout.contains("DROPPED"))
-    expect dropping == [12] and output.contains("9/10 clean from seed 11, first drop with seed 12")
-  })
+test "running the chosen setting by hand gives the shows that were counted" {
+  output = juggler("tune 4 --shows 10").stdout
+  (_, some(options)) = output.trim().cut_text("juggler watch ") else panic("no Watch line")
+  dropping = List
+    .filled_by(20, below => below + 1)
+    .filter(seed => juggler("run {options} --seed {seed}").stdout.contains("DROPPED"))
+  expect dropping == [12] and output.contains("9/10 clean from seed 11, first drop with seed 12")
 }
 
-test "tune takes compare's options, and --ceiling" with scenarios {
-  with_tool(() => {
-    expect option_names(run_command("tune --help").stdout).filter(name => name != "--ceiling")
-      == option_names(run_command("compare --help").stdout)
-    expect run_command("tune 3 --ceiling {each(199, 20_001)}").exit_code == 2
-  })
+test "tune takes compare's options, and --ceiling" {
+  expect option_names(juggler("tune --help").stdout).filter(name => name != "--ceiling")
+    == option_names(juggler("compare --help").stdout)
+  expect juggler("tune 3 --ceiling {each(199, 20_001)}").exit_code == 2
 }
 
-test "tune refuses bad patterns and options as compare does" with scenarios {
+test "tune refuses bad patterns and options as compare does" {
   arguments = each(
     "43 --beats 1",
     "00",
@@ -675,16 +577,14 @@ test "tune refuses bad patterns and options as compare does" with scenarios {
     "3 --width 200 --cup 197",
     "3 --beam 200:200 --blind",
   )
-  with_tool(() => {
-    refused = run_command("compare {arguments}")
-    expect refused.exit_code != 0
-    expect run_command("tune {arguments}")
-      == CommandResult { ..refused, stderr: refused.stderr.replace("compare", "tune") }
-  })
+  refused = juggler("compare {arguments}")
+  expect refused.exit_code != 0
+  expect juggler("tune {arguments}")
+    == CommandResult { ..refused, stderr: refused.stderr.replace("compare", "tune") }
 }
 
-test "with a refill, each ball that's put back is listed among the drops" with scenarios {
-  expected = """
+test "with a refill, each ball that's put back is listed among the drops" {
+  expect juggler("run 3 --blind --beats 60 --refill 6") == printed("""
     Pattern 3: 3 balls, 320 ms a beat, slides of 2000 mm/s and 20 m/s²
     Kicks off by up to 1.0%, no beams
 
@@ -704,14 +604,11 @@ test "with a refill, each ball that's put back is listed among the drops" with s
     Drops     4 in all, 3 put back
     Balls     0 held + 2 flying + 1 dropped = 3
 
-    """
-  with_tool(() => {
-    expect run_command("run 3 --blind --beats 60 --refill 6") == CommandResult { stdout: expected }
-  })
+    """)
 }
 
-test "a ball that's back in the feeder when the show ends counts as held" with scenarios {
-  expected = """
+test "a ball that's back in the feeder when the show ends counts as held" {
+  expect juggler("run 3 --blind --beats 31 --refill 6") == printed("""
     Pattern 3: 3 balls, 320 ms a beat, slides of 2000 mm/s and 20 m/s²
     Kicks off by up to 1.0%, no beams
 
@@ -725,14 +622,11 @@ test "a ball that's back in the feeder when the show ends counts as held" with s
     Drops     1 in all, 0 put back
     Balls     1 held + 2 flying + 0 dropped = 3
 
-    """
-  with_tool(() => {
-    expect run_command("run 3 --blind --beats 31 --refill 6") == CommandResult { stdout: expected }
-  })
+    """)
 }
 
-test "balls that collided are put back in the order of their lines" with scenarios {
-  expected = """
+test "balls that collided are put back in the order of their lines" {
+  expect juggler("run 423 --throw-error 0 --beats 24 --refill 6") == printed("""
     Pattern 423: 3 balls, 320 ms a beat, slides of 2000 mm/s and 20 m/s²
     Kicks off by up to 0.0%, beams at 31:137 137:31 546:1229 1229:546 mm
 
@@ -755,15 +649,12 @@ test "balls that collided are put back in the order of their lines" with scenari
     Drops     6 in all, 4 put back
     Balls     0 held + 1 flying + 2 dropped = 3
 
-    """
-  with_tool(() => {
-    expect run_command("run 423 --throw-error 0 --beats 24 --refill 6")
-      == CommandResult { stdout: expected }
-  })
+    """)
 }
 
-test "a show with a refill goes on while every ball is down" with scenarios {
-  expected = """
+test "a show with a refill goes on while every ball is down" {
+  arguments = "run 3 --throw-error 3 --beam 20:60 --beam 60:20 --beats 30 --refill 15"
+  expect juggler(arguments) == printed("""
     Pattern 3: 3 balls, 320 ms a beat, slides of 2000 mm/s and 20 m/s²
     Kicks off by up to 3.0%, beams at 20:60 60:20 mm
 
@@ -783,15 +674,11 @@ test "a show with a refill goes on while every ball is down" with scenarios {
     Drops     4 in all, 3 put back
     Balls     0 held + 2 flying + 1 dropped = 3
 
-    """
-  with_tool(() => {
-    expect run_command("run 3 --throw-error 3 --beam 20:60 --beam 60:20 --beats 30 --refill 15")
-      == CommandResult { stdout: expected }
-  })
+    """)
 }
 
-test "the log lists a ball that's put back, and no ball is put back on a 0" with scenarios {
-  expected = """
+test "the log lists a ball that's put back, and no ball is put back on a 0" {
+  expect juggler("run 330 --blind --throw-error 2 --beats 20 --refill 4 --log") == printed("""
     Pattern 330: 2 balls, 320 ms a beat, slides of 2000 mm/s and 20 m/s²
     Kicks off by up to 2.0%, no beams
 
@@ -814,15 +701,12 @@ test "the log lists a ball that's put back, and no ball is put back on a 0" with
     Drops     2 in all, 2 put back
     Balls     0 held + 2 flying + 0 dropped = 2
 
-    """
-  with_tool(() => {
-    expect run_command("run 330 --blind --throw-error 2 --beats 20 --refill 4 --log")
-      == CommandResult { stdout: expected }
-  })
+    """)
 }
 
-test "the day in README.md" with scenarios {
-  expected = """
+test "the day in README.md" {
+  arguments = "run 3 --beat 540 --dwell 75 --carry 125 --accel 3 --beats 53000 --refill 20"
+  expect juggler(arguments) == printed("""
     Pattern 3: 3 balls, 540 ms a beat, slides of 2000 mm/s and 3 m/s²
     Kicks off by up to 1.0%, beams at 271:1175 1175:271 723:1628 1628:723 mm
 
@@ -843,16 +727,11 @@ test "the day in README.md" with scenarios {
     Drops     4 in all, 4 put back
     Balls     0 held + 3 flying + 0 dropped = 3
 
-    """
-  with_tool(() => {
-    expect run_command(
-      "run 3 --beat 540 --dwell 75 --carry 125 --accel 3 --beats 53000 --refill 20"
-    ) == CommandResult { stdout: expected }
-  })
+    """)
 }
 
-test "with a refill, the score counts the drops even if there are none" with scenarios {
-  expected = """
+test "with a refill, the score counts the drops even if there are none" {
+  expect juggler("run 3 --refill 5") == printed("""
     Pattern 3: 3 balls, 320 ms a beat, slides of 2000 mm/s and 20 m/s²
     Kicks off by up to 1.0%, beams at 99:431 431:99 265:597 597:265 mm
 
@@ -864,13 +743,10 @@ test "with a refill, the score counts the drops even if there are none" with sce
     Drops     0 in all, 0 put back
     Balls     0 held + 3 flying + 0 dropped = 3
 
-    """
-  with_tool(() => {
-    expect run_command("run 3 --refill 5") == CommandResult { stdout: expected }
-  })
+    """)
 }
 
-test "a refill takes 1 to 100,000 beats, and only run and watch have one" with scenarios {
+test "a refill takes 1 to 100,000 beats, and only run and watch have one" {
   arguments = each(
     "run 3 --refill 0",
     "watch 3 --refill 0",
@@ -879,29 +755,25 @@ test "a refill takes 1 to 100,000 beats, and only run and watch have one" with s
     "compare 3 --refill 5",
     "tune 3 --refill 5",
   )
-  with_tool(() => {
-    refused = run_command(arguments)
-    expect refused.exit_code == 2 and refused.stdout == "" and refused.stderr.contains("--refill")
-    expect run_command("run 3 --refill 100000").exit_code == 0
-  })
+  refused = juggler(arguments)
+  expect refused.exit_code == 2 and refused.stdout == "" and refused.stderr.contains("--refill")
+  expect juggler("run 3 --refill 100000").exit_code == 0
 }
 
-test "watching a show with a refill doesn't change it" with scenarios {
-  with_tool(() => {
-    options = "423 --throw-error 0 --beats 24 --refill 6"
-    (_, some(ending)) = run_command("run {options}").stdout.cut_text("\n\n") else panic("no report")
-    output = run_command("watch {options}").stdout
-    expect output.ends_with(ending)
+test "watching a show with a refill doesn't change it" {
+  options = "423 --throw-error 0 --beats 24 --refill 6"
+  (_, some(ending)) = juggler("run {options}").stdout.cut_text("\n\n") else panic("no report")
+  output = juggler("watch {options}").stdout
+  expect output.ends_with(ending)
 
-    // The third ball is in a cup when the two are back, at 3.234 s. Both are in play by 4.160 s.
-    expect output.contains("\n3.225 s, 1 held + 0 flying + 2 dropped = 3, last drop: collision\n")
-    expect output.contains("\n3.250 s, 3 held + 0 flying + 0 dropped = 3, last drop: collision\n")
-    expect output.contains("\n4.175 s, 1 held + 2 flying + 0 dropped = 3, last drop: collision\n")
-  })
+  // The third ball is in a cup when the two are back, at 3.234 s. Both are in play by 4.160 s.
+  expect output.contains("\n3.225 s, 1 held + 0 flying + 2 dropped = 3, last drop: collision\n")
+  expect output.contains("\n3.250 s, 3 held + 0 flying + 0 dropped = 3, last drop: collision\n")
+  expect output.contains("\n4.175 s, 1 held + 2 flying + 0 dropped = 3, last drop: collision\n")
 }
 
-test "a beat stays empty if its ball has collided, since no sensor says so" with scenarios {
-  expected = """
+test "a beat stays empty if its ball has collided, since no sensor says so" {
+  expect juggler("run 423 --refill 1 --beats 12 --throw-error 0 --jitter 0") == printed("""
     Pattern 423: 3 balls, 320 ms a beat, slides of 2000 mm/s and 20 m/s²
     Kicks off by up to 0.0%, beams at 31:137 137:31 546:1229 1229:546 mm
 
@@ -920,15 +792,11 @@ test "a beat stays empty if its ball has collided, since no sensor says so" with
     Drops     4 in all, 2 put back
     Balls     2 held + 1 flying + 0 dropped = 3
 
-    """
-  with_tool(() => {
-    expect run_command("run 423 --refill 1 --beats 12 --throw-error 0 --jitter 0")
-      == CommandResult { stdout: expected }
-  })
+    """)
 }
 
-test "a beat stays empty if its ball fell just before it began" with scenarios {
-  expected = """
+test "a beat stays empty if its ball fell just before it began" {
+  expect juggler("run 3 --blind --throw-error 3 --beats 16 --refill 1 --log") == printed("""
     Pattern 3: 3 balls, 320 ms a beat, slides of 2000 mm/s and 20 m/s²
     Kicks off by up to 3.0%, no beams
 
@@ -954,22 +822,17 @@ test "a beat stays empty if its ball fell just before it began" with scenarios {
     Drops     5 in all, 5 put back
     Balls     0 held + 3 flying + 0 dropped = 3
 
-    """
-  with_tool(() => {
-    expect run_command("run 3 --blind --throw-error 3 --beats 16 --refill 1 --log")
-      == CommandResult { stdout: expected }
-  })
+    """)
 }
 
-test "a day's throws leave out the beats whose balls fell unseen" with scenarios {
-  with_tool(() => {
-    expect run_command("run 5 --throw-error 4 --beats 53000 --refill 1").stdout
-      .contains("\nThrows    37747\n")
-  })
+test "a day's throws leave out the beats whose balls fell unseen" {
+  expect juggler("run 5 --throw-error 4 --beats 53000 --refill 1").stdout
+    .contains("\nThrows    37747\n")
 }
 
-test "a ball that missed its opening beat goes before one that has come back" with scenarios {
-  expected = """
+test "a ball that missed its opening beat goes before one that has come back" {
+  arguments = "run 9 --beat 150 --cup 200 --speed 20000 --accel 500 --throw-error 20 --seed 108 --refill 1 --beats 21 --log"
+  expect juggler(arguments) == printed("""
     Pattern 9: 9 balls, 150 ms a beat, slides of 20000 mm/s and 500 m/s²
     Kicks off by up to 20.0%, beams at 285:1235 1235:285 760:1710 1710:760 mm
 
@@ -993,16 +856,12 @@ test "a ball that missed its opening beat goes before one that has come back" wi
     Drops     7 in all, 2 put back
     Balls     5 held + 4 flying + 0 dropped = 9
 
-    """
-  with_tool(() => {
-    expect run_command(
-      "run 9 --beat 150 --cup 200 --speed 20000 --accel 500 --throw-error 20 --seed 108 --refill 1 --beats 21 --log"
-    ) == CommandResult { stdout: expected }
-  })
+    """)
 }
 
-test "a ball that comes down on a cup that never throws is dropped" with scenarios {
-  expected = """
+test "a ball that comes down on a cup that never throws is dropped" {
+  arguments = "run 20 --beat 400 --carry 0 --width 200 --cup 190 --ball 10 --throw-error 20 --log"
+  expect juggler(arguments) == printed("""
     Pattern 20: 1 ball, 400 ms a beat, slides of 2000 mm/s and 20 m/s²
     Kicks off by up to 20.0%, beams at 49:215 215:49 132:297 297:132 mm
 
@@ -1016,17 +875,12 @@ test "a ball that comes down on a cup that never throws is dropped" with scenari
     Reach     up to 50 mm from the planned catching point
     Balls     0 held + 0 flying + 1 dropped = 1
 
-    """
-  with_tool(() => {
-    expect run_command(
-      "run 20 --beat 400 --carry 0 --width 200 --cup 190 --ball 10 --throw-error 20 --log"
-    ) == CommandResult { stdout: expected }
-  })
+    """)
 }
 
-test "a comparison doesn't call a show clean that lost its ball to a cup that never throws"
-    with scenarios {
-  expected = """
+test "a comparison doesn't call a show clean that lost its ball to a cup that never throws" {
+  arguments = "compare 20 --beat 400 --carry 0 --width 200 --cup 190 --ball 10 --throw-error 20"
+  expect juggler(arguments) == printed("""
     Pattern 20: 1 ball, 400 ms a beat, slides of 2000 mm/s
     Kicks off by up to 20.0%, beams at 49:215 215:49 132:297 297:132 mm
     100 shows of 200 beats for each motor
@@ -1039,16 +893,11 @@ test "a comparison doesn't call a show clean that lost its ball to a cup that ne
 
     All of these motors dropped balls.
 
-    """
-  with_tool(() => {
-    expect run_command(
-      "compare 20 --beat 400 --carry 0 --width 200 --cup 190 --ball 10 --throw-error 20"
-    ) == CommandResult { stdout: expected }
-  })
+    """)
 }
 
-test "a ball that came down on a cup that never throws is put back like any other" with scenarios {
-  expected = """
+test "a ball that came down on a cup that never throws is put back like any other" {
+  expect juggler("run 40 --throw-error 15 --seed 75 --beats 24 --refill 2 --log") == printed("""
     Pattern 40: 2 balls, 320 ms a beat, slides of 2000 mm/s and 20 m/s²
     Kicks off by up to 15.0%, beams at 204:887 887:204 546:1229 1229:546 mm
 
@@ -1071,34 +920,26 @@ test "a ball that came down on a cup that never throws is put back like any othe
     Drops     4 in all, 4 put back
     Balls     0 held + 2 flying + 0 dropped = 2
 
-    """
-  with_tool(() => {
-    expect run_command("run 40 --throw-error 15 --seed 75 --beats 24 --refill 2 --log")
-      == CommandResult { stdout: expected }
-  })
+    """)
 }
 
-test "a day doesn't lose a ball to a cup that never throws" with scenarios {
-  with_tool(() => {
-    lines = run_command("run 40 --throw-error 15 --refill 20 --beats 90000").stdout
-      .lines()
-      .map(line => "{line}")
-    for ball in 1..=2 {
-      expect lines.last_items(20).any(line => line.contains("ball {ball} is put back"))
-    }
-  })
+test "a day doesn't lose a ball to a cup that never throws" {
+  lines = juggler("run 40 --throw-error 15 --refill 20 --beats 90000").stdout
+    .lines()
+    .map(line => "{line}")
+  for ball in 1..=2 {
+    expect lines.last_items(20).any(line => line.contains("ball {ball} is put back"))
+  }
 }
 
-test "compare refuses shows too short for every throw to come down" with scenarios {
+test "compare refuses shows too short for every throw to come down" {
   arguments = each("3 --beats 1 --blind --throw-error 20", "3 --beats 3")
-  with_tool(() => {
-    expect run_command("compare {arguments}")
-      == refusal("it takes --beats 4 for every throw in the pattern to come down")
-  })
+  expect juggler("compare {arguments}")
+    == refusal("it takes --beats 4 for every throw in the pattern to come down")
 }
 
-test "compare takes shows that are just long enough" with scenarios {
-  expected = """
+test "compare takes shows that are just long enough" {
+  expect juggler("compare 3 --beats 4 --shows 10") == printed("""
     Pattern 3: 3 balls, 320 ms a beat, slides of 2000 mm/s
     Kicks off by up to 1.0%, beams at 99:431 431:99 265:597 597:265 mm
     10 shows of 4 beats for each motor
@@ -1112,47 +953,35 @@ test "compare takes shows that are just long enough" with scenarios {
 
     The weakest of these motors that never dropped a ball has 10 m/s².
 
-    """
-  with_tool(() => {
-    expect run_command("compare 3 --beats 4 --shows 10") == CommandResult { stdout: expected }
-  })
+    """)
 }
 
-test "compare reports a bad pattern, then a short show, then a plan that no motor can follow"
-    with scenarios {
-  with_tool(() => {
-    expect run_command("compare 43 --beats 1")
-      == refusal("the balls thrown on beats 1 and 2 both land in the left cup on beat 5")
-    expect run_command("compare 441 --beats 5")
-      == refusal("it takes --beats 6 for every throw in the pattern to come down")
-    expect run_command("compare 441 --beats 6") == refusal("the throw on beat 3 needs --speed 4375")
-  })
+test "compare reports a bad pattern, then a short show, then a plan that no motor can follow" {
+  expect juggler("compare 43 --beats 1")
+    == refusal("the balls thrown on beats 1 and 2 both land in the left cup on beat 5")
+  expect juggler("compare 441 --beats 5")
+    == refusal("it takes --beats 6 for every throw in the pattern to come down")
+  expect juggler("compare 441 --beats 6") == refusal("the throw on beat 3 needs --speed 4375")
 }
 
-test "at any length, compare refuses just what tune does, and run and watch refuse nothing"
-    with scenarios {
+test "at any length, compare refuses just what tune does, and run and watch refuse nothing" {
   text = each("1", "3", "33", "40", "04", "144", "531", "4000")
   options = "{text} --beat 400 --dwell 40 --carry 150 --speed 4000 --accel 100 --kick 10000"
-  with_tool(() => {
-    for beats in 1..=8 {
-      tuned = run_command("tune {options} --beats {beats} --shows 1")
-      compared = run_command("compare {options} --beats {beats} --shows 1")
-      expect if tuned.stderr == "" { compared.exit_code == 0 } else { compared == tuned }
-      for command in ["run", "watch"] {
-        expect run_command("{command} {options} --beats {beats}").exit_code == 0
-      }
+  for beats in 1..=8 {
+    tuned = juggler("tune {options} --beats {beats} --shows 1")
+    compared = juggler("compare {options} --beats {beats} --shows 1")
+    expect if tuned.stderr == "" { compared.exit_code == 0 } else { compared == tuned }
+    for command in ["run", "watch"] {
+      expect juggler("{command} {options} --beats {beats}").exit_code == 0
     }
-  })
+  }
 }
 
-test "higher beams and no delay can't save a ball that comes down just after its cup's kick"
-    with scenarios {
+test "higher beams and no delay can't save a ball that comes down just after its cup's kick" {
   // This is README.md's example. The left cup kicks on beat 11, at 1.605 s.
   options =
     "b --beat 150 --throw-error 15 --speed 20000 --accel 500 --delay 0 --seed 161 --beats 13"
   beams = each("", " --jitter 0 --miss 0 --beam 1500:2800 --beam 2800:1500")
-  with_tool(() => {
-    expect run_command("run {options}{beams}").stdout
-      .contains("1.621 s  ball 2, the b on beat 2: DROPPED, late prediction.")
-  })
+  expect juggler("run {options}{beams}").stdout
+    .contains("1.621 s  ball 2, the b on beat 2: DROPPED, late prediction.")
 }

@@ -1,5 +1,10 @@
 const strong = Machine { beat: 400, dwell: 40, speed: 4000, accel: 60, kick: 12_000 }
 
+// It's none if the machine can't follow the plan.
+pub fn plan_for(rhythm: Pattern, machine: Machine) -> Plan? {
+  Plan(rhythm, machine) catch _ { return none }
+}
+
 fn obstacle(text: Str, machine: Machine) -> Obstacle? {
   rhythm = pattern.parse(text)
   _ = Plan(rhythm, machine) catch e { return e.obstacle }

@@ -3,11 +3,8 @@ import ./conditions { BeamEnds, Conditions }
 import ./drawn
 import ./flight { gravity }
 import ./pattern
+import ./plan { plan_for }
 import ./report
-
-fn plan_for(rhythm: Pattern, machine: Machine) -> Plan? {
-  Plan(rhythm, machine) catch _ { return none }
-}
 
 fn plain_headroom(rhythm: Pattern, machine: Machine, conditions: Conditions) -> Int {
   kicks = List
