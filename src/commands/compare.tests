@@ -82,3 +82,22 @@ test "a comparison doesn't call a show clean that lost its ball to a cup that ne
 
     """)
 }
+
+test "a comparison's seeds go on from 0 after the largest" {
+  arguments = "compare 3 --throw-error 3 --accel 10 --shows 3 --seed 18446744073709551615"
+  expect juggler(arguments) == printed("""
+    Pattern 3: 3 balls, 320 ms a beat, slides of 2000 mm/s
+    Kicks off by up to 3.0%, beams at 99:431 431:99 265:597 597:265 mm
+    3 shows of 200 beats for each motor
+
+    m/s²  clean shows  catches  drops        seed to replay  causes
+      10          1/3      517      4  18446744073709551615  4 rushed throw
+      13          3/3      591      0                     -
+      15          3/3      591      0                     -
+      20          3/3      591      0                     -
+      30          3/3      591      0                     -
+
+    The weakest of these motors that never dropped a ball has 13 m/s².
+
+    """)
+}

@@ -25,6 +25,52 @@ test "the plan for a three-ball cascade" {
     """)
 }
 
+test "a plan skips the beats that have a 0" {
+  expect juggler("plan 330") == printed("""
+    Pattern 330: 2 balls, 320 ms a beat, slides of 2000 mm/s and 20 m/s²
+
+    beat  cup    stroke   motor (mm/s)                   ms  then
+       1  left   throw 3  908 until 207 ms, then 571    224  kick 3609 mm/s at -120 mm, to a height of 664 mm
+                 return   -1940 until 126 ms, then 0    223  wait at -300 mm
+       2  right  throw 3  -908 until 207 ms, then -571  224  kick 3609 mm/s at 120 mm, to a height of 664 mm
+                 return   1940 until 126 ms, then 0     223  wait at 300 mm
+       4  right  throw 3  -908 until 207 ms, then -571  224  kick 3609 mm/s at 120 mm, to a height of 664 mm
+                 return   1940 until 126 ms, then 0     223  wait at 300 mm
+       5  left   throw 3  908 until 207 ms, then 571    224  kick 3609 mm/s at -120 mm, to a height of 664 mm
+                 return   -1940 until 126 ms, then 0    223  wait at -300 mm
+
+    Positions are from the machine's middle, and to the right is positive.
+    With perfect throws, 10 m/s² would be enough. Catching bad ones takes more.
+    The balls thrown on beats 1 and 2 pass closest, with 129 mm to spare.
+
+    """)
+}
+
+test "a pattern of odd length is planned twice over, once from each cup" {
+  expect juggler("plan 423") == printed("""
+    Pattern 423: 3 balls, 320 ms a beat, slides of 2000 mm/s and 20 m/s²
+
+    beat  cup    stroke   motor (mm/s)                   ms  then
+       1  left   throw 4  1141 until 158 ms, then -170  224  kick 5178 mm/s at -120 mm, to a height of 1367 mm
+                 return   -1901 until 87 ms, then 0     182  wait at -300 mm
+       2  right  throw 2  -1390 until 133 ms, then 433  224  kick 2040 mm/s at 120 mm, to a height of 212 mm
+                 return   1922 until 74 ms, then 0      171  wait at 300 mm
+       3  left   throw 3  908 until 207 ms, then 571    224  kick 3609 mm/s at -120 mm, to a height of 664 mm
+                 return   -1940 until 126 ms, then 0    223  wait at -300 mm
+       4  right  throw 4  -1141 until 158 ms, then 170  224  kick 5178 mm/s at 120 mm, to a height of 1367 mm
+                 return   1901 until 87 ms, then 0      182  wait at 300 mm
+       5  left   throw 2  1390 until 133 ms, then -433  224  kick 2040 mm/s at -120 mm, to a height of 212 mm
+                 return   -1922 until 74 ms, then 0     171  wait at -300 mm
+       6  right  throw 3  -908 until 207 ms, then -571  224  kick 3609 mm/s at 120 mm, to a height of 664 mm
+                 return   1940 until 126 ms, then 0     223  wait at 300 mm
+
+    Positions are from the machine's middle, and to the right is positive.
+    With perfect throws, 19 m/s² would be enough. Catching bad ones takes more.
+    The balls thrown on beats 3 and 4 collide in the air. Try another --carry or --dwell.
+
+    """)
+}
+
 test "a plan warns of balls that collide even when they're thrown perfectly" {
   expect juggler("plan 423").stdout.contains("collide in the air")
   expect juggler("run 423 --throw-error 0").stdout.count("DROPPED, collision") == 2

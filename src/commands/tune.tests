@@ -130,6 +130,24 @@ test "tune can do without beams" {
     """)
 }
 
+test "the Watch line gives every option that isn't at its default" {
+  arguments = "tune 3 --beat 540 --dwell 75 --carry 125 --shows 2 --speed 1500 --kick 7000 --width 620 --cup 90 --ball 30 --throw-error 0.5 --jitter 100 --miss 1 --delay 5 --seed 18446744073709551615 --beats 50"
+  expect juggler(arguments) == printed("""
+    Pattern 3: 3 balls, slides of 1500 mm/s and up to 20 m/s²
+    Kicks off by up to 0.5%, under a ceiling of 2500 mm
+    2 shows of 50 beats for each setting and motor
+
+    Settings  1 in all, 1 low enough, 1 that a motor can follow, 1 with no collision
+    Motor     3 m/s²
+    Setting   540 ms a beat, dwell of 75%, carry of 125 mm
+    Needs     1843 mm of headroom, kicks of 5958 mm/s
+    Beams     271:1175 1175:271 723:1628 1628:723 mm
+    Retest    2/2 clean from seed 1
+    Watch     juggler watch 3 --beat 540 --dwell 75 --carry 125 --accel 3 --beats 50 --seed 18446744073709551615 --speed 1500 --kick 7000 --width 620 --cup 90 --ball 30 --throw-error 0.5 --jitter 100 --miss 1 --delay 5
+
+    """)
+}
+
 test "tune takes compare's options, and --ceiling" {
   expect option_names(juggler("tune --help").stdout).filter(name => name != "--ceiling")
     == option_names(juggler("compare --help").stdout)
@@ -153,4 +171,10 @@ test "tune refuses bad patterns and options as compare does" {
   expect refused.exit_code != 0
   expect juggler("tune {arguments}")
     == CommandResult { ..refused, stderr: refused.stderr.replace("compare", "tune") }
+}
+
+test "tune refuses a width that's a millimeter too small for a carry of 0" {
+  refused = juggler("tune 3 --width 200 --cup 197")
+  expect refused.exit_code == 2 and refused.stdout == ""
+  expect refused.stderr.contains("--width is too small")
 }

@@ -1,7 +1,7 @@
 // `juggler watch`.
 import extra/tui
 import server/scenarios { start_command }
-import ../main { juggler, with_tool }
+import ../main { juggler, printed, with_tool }
 
 with scenarios
 
@@ -43,4 +43,12 @@ test "a late prediction is named under the picture, and in the list after it" {
   output = juggler("watch 3 --throw-error 3 --beam 20:60 --beam 60:20 --beats 5").stdout
   expect output.contains("last drop: late prediction\n")
   expect output.contains("ball 2, the 3 on beat 2: DROPPED, late prediction. It came down")
+}
+
+const every_frame: [u8] = embed "watch_refill.txt"
+
+test "in a pipe, every frame is printed, as two balls fall, roll back and are put back" {
+  arguments =
+    "watch 2 --beat 50 --dwell 50 --carry 0 --cup 41 --blind --throw-error 20 --refill 1 --beats 6"
+  expect juggler(arguments) == printed(every_frame.utf8_lossy())
 }
