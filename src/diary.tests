@@ -3,13 +3,13 @@
 // believes.
 import ./balls { Airborne }
 import ./conditions { spread }
-import ./drawn { Setup }
 import ./drops { Belief, Cause, Drop, Miss }
 import ./estimator { Estimate, Sighting }
 import ./flight { Flight }
 import ./motor { Limits, Reading }
 import ./pattern { Beat, Cup, cup_on }
 import ./plan { intended_flight }
+import ./setups { Setup }
 import ./strokes
 import ./units { Microns, Micros, Velocity }
 import ./world { World }

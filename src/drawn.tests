@@ -4,6 +4,7 @@ import ./conditions { BeamEnds, Conditions, ThrowError }
 import ./machine { Machine }
 import ./pattern
 import ./plan { Plan }
+import ./setups { Setup }
 
 // Generated machines can seldom juggle, so these are drawn from the whole of each range until one
 // can. Half of the draws are near an end of the range.
@@ -42,8 +43,6 @@ fn draw_plan(edit rng: random.Rng) -> Plan {
     return Plan(rhythm, Machine { ..machine, accel }) catch _ { continue }
   }
 }
-
-pub data Setup { plan: Plan, conditions: Conditions, beats: Int, seed: u64, refill: Int? = none }
 
 pub fn setup(seed: u64, has_refill: Bool = false) -> Setup {
   var rng = random.new(seed)

@@ -1,6 +1,6 @@
 import ./drawn
 import ./pattern
-import ./show { Show }
+import ./setups { Setup }
 
 test "headroom covers the top of the ball, on the worst kick of the highest throw" {
   // A 3 peaks at 664.03 mm, and 1.2 times its kick goes 1.44 times as high.
@@ -21,9 +21,10 @@ test "less than a micrometer is still rounded up" {
 }
 
 test "on any machine, no ball needs more than the headroom" (seed: u64) {
-  drawn.Setup { plan, conditions, beats, .. } = drawn.setup(seed)
+  setup = drawn.setup(seed)
+  Setup { plan, conditions, beats, .. } = setup
   limit = headroom(plan.pattern, plan.machine, conditions) * millimeter
-  var show = Show(plan, conditions, beats, seed)
+  var show = setup.show()
   for beat in 0..beats {
     show.run_until(plan.machine.throw_time(beat), _ => {})
     for airborne in show.world.balls.flying {

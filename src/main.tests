@@ -2,6 +2,7 @@
 // a file for each subject. The tests here are of the Watch line, and need main's own types.
 import server/scenarios { CommandResult, run_command }
 import ./drawn
+import ./setups { Setup }
 
 with scenarios
 
@@ -28,7 +29,7 @@ pub fn option_names(help: Str) -> List<Text> {
 }
 
 test "on any machine, the Watch line reads back as the very same show" (seed: u64, is_blind: Bool) {
-  drawn.Setup { plan, conditions: seeing, beats, .. } = drawn.setup(seed)
+  Setup { plan, conditions: seeing, beats, .. } = drawn.setup(seed)
   conditions = if is_blind { Conditions { ..seeing, beam: [], blind: true } } else { seeing }
   series = Series { conditions, beats, first_seed: seed, shows: 1 }
   line = watch_arguments(plan.pattern, plan.machine, series)

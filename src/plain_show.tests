@@ -4,11 +4,11 @@ import ./balls { Ball }
 import ./conditions { spread }
 import ./controller { Controller }
 import ./diary { Diary, Report }
-import ./drawn { Setup }
 import ./estimator { Sighting }
 import ./pattern { Beat, cup_on }
 import ./plain_feeder { PlainFeeder }
 import ./score { PutBack }
+import ./setups { Setup }
 import ./strokes
 import ./units { Micros }
 import ./wiring { Order, Signal }

@@ -1,39 +1,21 @@
-import ./drawn { Setup }
+import ./drawn
 import ./drops { Cause }
 import ./evidence { balls_thrown }
 import ./machine { Machine }
 import ./plain_show { PlainShow }
-
-const perfect = Conditions { throw_error: 0, jitter: 0, miss: 0 }
-const strong = Machine { dwell: 40, speed: 4000, accel: 80, kick: 14_000 }
-
-fn start(text: Str, machine: Machine, conditions: Conditions, seed: u64 = 1) -> Show {
-  Show(Plan(pattern.parse(text), machine), conditions, 200, seed)
-}
-
-fn perform(text: Str, machine: Machine, conditions: Conditions, seed: u64 = 1) -> Score {
-  var show = start(text, machine, conditions, seed)
-  show.finish(_ => {})
-  show.score
-}
-
-fn drop_causes(text: Str, machine: Machine, conditions: Conditions, seed: u64) -> List<Cause> {
-  var show = start(text, machine, conditions, seed), found = List<Cause>()
-  show.finish(outcome => if outcome is :dropped(drop) { found.push(drop.cause) })
-  found
-}
+import ./setups { Performance, Setup, hasty, perfect, strong }
 
 test "with no errors, every ball lands in the middle of its cup, on its beat" {
   text = each("1", "2", "3", "4", "5", "7", "40", "51", "441", "531", "330", "55500", "97531")
-  var show = start(text, strong, perfect)
-  show.finish(outcome => {
-    :caught(caught) = outcome else panic("a ball was dropped")
+  Performance { show, catches, drops, .. } = Setup(text, strong, perfect).play()
+  expect drops.is_empty()
+  for caught in catches {
     thrown_on = caught.airborne.thrown_on
     due = thrown_on + (text.bytes[thrown_on % text.size] - '0')
     expect (caught.time - due * 320_000).abs() <= 1
     expect caught.cup == if due % 2 == 0 { :left } else { :right }
     expect caught.off_center <= 500 and caught.off_plan <= 500
-  })
+  }
 
   expect show.score.throws
     == List.filled_by(200, beat => text.bytes[beat % text.size]).count(digit => digit != '0')
@@ -42,34 +24,35 @@ test "with no errors, every ball lands in the middle of its cup, on its beat" {
 
 test "the beams save a cascade that's lost without them" {
   seed = u64(each(1..6))
-  sighted = perform("3", Machine {}, Conditions { throw_error: 2 }, seed)
+  sighted = Setup("3", Machine {}, Conditions { throw_error: 2 }, seed).play().show.score
   expect sighted.catches == 197 and sighted.drops == 0 and sighted.saves > 40
 
-  blind = Conditions { throw_error: 2, blind: true }
-  expect perform("3", Machine {}, blind, seed).saves == 0
-  expect drop_causes("3", Machine {}, blind, seed) == [:unseen, :unseen, :unseen]
+  blind = Setup("3", Machine {}, Conditions { throw_error: 2, blind: true }, seed).play()
+  expect blind.show.score.saves == 0 and blind.causes() == [:unseen, :unseen, :unseen]
 }
 
 test "a blind cup that waits at its catching point isn't called slow" {
   // This show loses a ball by a micrometer.
-  expect drop_causes("3", Machine {}, Conditions { blind: true }, 1958)
-    == [:unseen, :unseen, :unseen]
+  played = Setup("3", Machine {}, Conditions { blind: true }, 1958).play()
+  expect played.causes() == [:unseen, :unseen, :unseen]
 }
 
 test "a cup uses the beats that have a 0 to get to its next ball" {
   // It needs more than the last beat or so for these catches.
-  score = perform("4000", Machine { speed: 200, carry: 20 }, Conditions { throw_error: 2 })
+  slow = Machine { speed: 200, carry: 20 }
+  score = Setup("4000", slow, Conditions { throw_error: 2 }).play().show.score
   expect score.drops == 0 and score.catches == 49
 }
 
 test "a blind cup drops a ball just when it lands outside the mouth" (seed: u64) {
-  var show = start("3", Machine {}, Conditions { blind: true }, seed)
-  show.finish(outcome => match outcome {
-    :caught(caught) =>
-      expect (caught.airborne.flight.landing_point().abs() - 300_000).abs() <= 20_010
-    :dropped(drop) => expect (drop.airborne.flight.landing_point().abs() - 300_000).abs() > 19_990
-    :put_back(_) => panic("there's no refill")
-  })
+  played = Setup("3", Machine {}, Conditions { blind: true }, seed).play()
+  for caught in played.catches {
+    expect (caught.airborne.flight.landing_point().abs() - 300_000).abs() <= 20_010
+  }
+
+  for drop in played.drops {
+    expect (drop.airborne.flight.landing_point().abs() - 300_000).abs() > 19_990
+  }
 }
 
 // If the controller had any other way to learn of a throw's error, the cups would give it away.
@@ -79,8 +62,8 @@ test "until a sensor reports, the cups move the same whatever the errors are" (
 ) {
   conditions =
     each(Conditions { throw_error: 3, miss: 100 }, Conditions { throw_error: 3, delay: 1000 })
-  var first = start("3", Machine {}, conditions, one)
-  var second = start("3", Machine {}, conditions, other)
+  var first = Setup("3", Machine {}, conditions, one).show()
+  var second = Setup("3", Machine {}, conditions, other).show()
 
   // The first ball is due at 960 ms, and can be 22 ms early.
   for time in 0..930_000 by 10_000 {
@@ -91,20 +74,14 @@ test "until a sensor reports, the cups move the same whatever the errors are" (
 }
 
 test "a show stops when its last ball is dropped" {
-  var show = start("3", Machine {}, Conditions { throw_error: 20, blind: true })
-  show.finish(_ => {})
-  expect show.is_over() and show.now == show.tray.waiting[2].time
+  conditions = Conditions { throw_error: 20, blind: true }
+  Performance { show, drops, .. } = Setup("3", Machine {}, conditions).play()
+  expect show.is_over() and show.now == drops[2].time
   expect show.tally() == Tally { held: 0, flying: 0, dropped: 3 }
 }
 
-fn Setup.show(self) -> Show {
-  Show(@plan, @conditions, @beats, @seed, @refill.map(beats => Refill(beats)))
-}
-
-fn draw_show(seed: u64, has_refill: Bool) -> Show { drawn.setup(seed, has_refill).show() }
-
 test "on any machine, the balls add up, and the cups keep to their rails and limits" (seed: u64) {
-  var show = draw_show(seed, each(false, true)), dropped = Set<Int>(), put_back = 0
+  var show = drawn.setup(seed, each(false, true)).show(), dropped = Set<Int>(), put_back = 0
   machine = show.plan.machine
   var before = show.world.encoders(0)
   while not show.is_over() {
@@ -141,33 +118,25 @@ test "on any machine, perfect kicks are caught where they were planned to be" (s
   for offset in 0..10 {
     setup = drawn.setup(seed +% u64(offset))
     conditions = Conditions { ..setup.conditions, throw_error: 0 }
-    var show = Setup { ..setup, conditions }.show()
-    show.finish(outcome => match outcome {
-      :caught(caught) => expect caught.off_plan <= 150 and caught.off_center <= 150
+    played = Setup { ..setup, conditions }.play()
+    for caught in played.catches { expect caught.off_plan <= 150 and caught.off_center <= 150 }
 
-      // The plan has to have said that two balls collide, or have 0 mm to spare.
-      :dropped(drop) => expect drop.cause == :collision
+    // The plan has to have said that two balls collide, or have 0 mm to spare.
+    for drop in played.drops {
+      expect drop.cause == :collision
         and setup.plan.nearest_miss() is some(nearest)
         and nearest.distance <= setup.plan.machine.ball * 1000
-      :put_back(_) => panic("there's no refill")
-    })
+    }
   }
 }
 
-// With so short a dwell, balls often come down after their beat's throw, and become strays.
 test "every ball is thrown, whatever becomes of the others" (seed: u64) {
   text = each("51", "24", "204", "2015", "2415")
-  hasty = Machine { beat: 200, dwell: 10, carry: 20, speed: 20_000, accel: 500 }
   for offset in 0..10 {
-    var show = start(text, hasty, Conditions { throw_error: 10 }, seed +% u64(offset))
-    var thrown = Set<Int>()
-    show.finish(outcome => match outcome {
-      :caught(caught) => thrown.add(caught.airborne.ball)
-      :dropped(drop) => thrown.add(drop.airborne.ball)
-      :put_back(_) => panic("there's no refill")
-    })
-
-    expect thrown.size == show.plan.pattern.ball_count()
+    played = Setup(text, hasty, Conditions { throw_error: 10 }, seed +% u64(offset)).play()
+    var thrown = Set.of(played.catches.map(caught => caught.airborne.ball))
+    thrown.extend(played.drops.map(drop => drop.airborne.ball))
+    expect thrown.size == played.show.plan.pattern.ball_count()
   }
 }
 
@@ -197,21 +166,17 @@ test "the controller learns nothing more after a drop" {
     Conditions { throw_error: 6 },
     Conditions { throw_error: 3, jitter: 5000, miss: 30, delay: 100 },
   )
-  plan = Plan(pattern.parse(text), strong)
-  after_drops = List.filled_by(5, seed => expect_only_signals(Setup {
-    plan,
-    conditions,
-    beats: 60,
-    seed: u64(seed),
-  }))
-
+  after_drops = List.filled_by(
+    5,
+    seed => expect_only_signals(Setup(text, strong, conditions, u64(seed), beats: 60)),
+  )
   expect after_drops.sum() >= 50
 }
 
 test "a seed gives the same show, however often it's paused" (seed: u64) {
-  has_refill = each(false, true)
-  var straight = draw_show(seed, has_refill), paused = draw_show(seed, has_refill)
-  straight.finish(_ => {})
+  setup = drawn.setup(seed, each(false, true))
+  straight = setup.play().show
+  var paused = setup.show()
   while not paused.is_over() {
     paused.run_until(paused.now + 77_777, _ => {})
   }
@@ -221,8 +186,8 @@ test "a seed gives the same show, however often it's paused" (seed: u64) {
 
 // Returns the show's drops, having checked them and their evidence against the plain show's diary.
 fn checked_drops(setup: Setup) -> List<Drop> {
-  var show = setup.show(), plain = PlainShow(setup), reported = List<Drop>()
-  show.finish(outcome => if outcome is :dropped(drop) { reported.push(drop) })
+  Performance { show, drops: reported, .. } = setup.play()
+  var plain = PlainShow(setup)
   plain.run_until(show.now)
   expect reported == plain.diary.drops and show.tray.waiting == reported[plain.put_backs.size..]
   expect show.score.drops == reported.size and show.score.last_cause == reported.last()?.cause
@@ -239,7 +204,7 @@ test "on any machine, each drop has the cause that a diary of the show gives" (s
 
 // Otherwise a drop that's put down to a slow motor could be the controller's fault.
 test "on any machine, an empty cup is heading for its ball's latest prediction" (seed: u64) {
-  var show = draw_show(seed, each(false, true))
+  var show = drawn.setup(seed, each(false, true)).show()
   machine = show.plan.machine
   while not show.is_over() {
     show.run_until(show.now + machine.beat * 110, _ => {})
@@ -259,13 +224,9 @@ test "on any machine, an empty cup is heading for its ball's latest prediction" 
 }
 
 test "balls never pass through each other, however many are aloft" (seed: u64) {
-  crowded = Machine { ..strong, beat: 150, carry: 100 }
-  var show = start(
-    each("5", "7", "9", "b97531"),
-    Machine { ..crowded, speed: 20_000, accel: 500 },
-    Conditions { throw_error: 1 },
-    seed,
-  )
+  crowded = Machine { ..strong, beat: 150, carry: 100, speed: 20_000, accel: 500 }
+  text = each("5", "7", "9", "b97531")
+  var show = Setup(text, crowded, Conditions { throw_error: 1 }, seed).show()
   while not show.is_over() {
     show.run_until(show.now + 50_000, _ => {})
     flights =
@@ -295,8 +256,7 @@ test "each cause of a drop comes up, and fits the facts" {
 
   for seed in 0..3000 {
     setup = if seed < 10 {
-      plan = Plan(pattern.parse("z"), quick)
-      Setup { plan, conditions: Conditions { throw_error: 10 }, beats: 200, seed: u64(seed) }
+      Setup("z", quick, Conditions { throw_error: 10 }, u64(seed))
     } else {
       drawn.setup(u64(seed))
     }
@@ -339,7 +299,7 @@ test "each cause of a drop comes up, and fits the facts" {
 fn causes(text: Str, machine: Machine, conditions: Conditions) -> Set<Cause> {
   var found = Set<Cause>()
   for seed in 0..100 {
-    found.extend(drop_causes(text, machine, conditions, u64(seed)))
+    found.extend(Setup(text, machine, conditions, u64(seed)).play().causes())
   }
 
   found
@@ -361,17 +321,8 @@ test "a part that's missing or perfect isn't blamed" {
 test "a ball that comes down on a cup that never throws is out of the other's reach" (seed: u64) {
   (text, idle) = each(("20", Cup.right), ("02", Cup.left), ("40", Cup.right), ("0400", Cup.left))
   narrow = Machine { beat: 400, carry: 0, width: 200, cup: 190, ball: 10 }
-  plan = Plan(pattern.parse(text), narrow)
-  setup = Setup {
-    plan,
-    conditions: Conditions { throw_error: 20 },
-    beats: 200,
-    seed,
-    refill: each(none, some(2)),
-  }
-
-  var show = setup.show()
-  show.finish(outcome => if outcome is :caught(caught) { expect caught.cup != idle })
+  setup = Setup(text, narrow, Conditions { throw_error: 20 }, seed, refill: each(none, some(2)))
+  for caught in setup.play().catches { expect caught.cup != idle }
   for drop in checked_drops(setup) {
     if drop.mishap is :missed(miss) and idle.side * miss.landing_point >= 0 {
       expect drop.cause is :out_of_reach | :rushed_throw
@@ -385,14 +336,12 @@ test "on any machine, the strongest motor is never called slow" (seed: u64) {
     setup = drawn.setup(seed +% u64(offset), has_refill)
     machine = Machine { ..setup.plan.machine, speed: 20_000, accel: 500 }
     plan = Plan(setup.plan.pattern, machine) catch _ { continue }
-    var show = Setup { ..setup, plan }.show()
-    show.finish(outcome => {
-      :dropped(drop) = outcome else return
+    for drop in Setup { ..setup, plan }.play().drops {
       expect drop.cause != :slow_motor
       if drop.mishap is :missed(miss) and not miss.is_cup_full {
         expect miss.strongest_position == miss.cup_position
       }
-    })
+    }
   }
 }
 
@@ -403,19 +352,14 @@ test "drops that a stronger motor prevents are blamed on the motor" {
 }
 
 test "a ball can leave faster than the kick's limit, by no more than its error" {
-  var show = start("3", Machine { kick: 3609 }, Conditions { throw_error: 1 }), fastest = 0
-  show.finish(outcome => {
-    if outcome is :caught(caught) { fastest = max(fastest, caught.airborne.flight.up) }
-  })
-
+  played = Setup("3", Machine { kick: 3609 }, Conditions { throw_error: 1 }).play()
+  fastest = played.catches.map(caught => caught.airborne.flight.up).max() else panic("no catch")
   expect 3_609_000 < fastest <= 3_645_090
 }
 
 // Perfect throws of this pattern collide at 1.314 s. The two balls were due on beats 5 and 7,
 // counting from 0, which begin at 1.6 s and 2.24 s.
-fn colliding(refill: Refill) -> Show {
-  Show(Plan(pattern.parse("423"), Machine {}), perfect, 200, 1, refill)
-}
+fn colliding(refill: Int) -> Setup { Setup("423", Machine {}, perfect, refill: refill) }
 
 fn Show.put_backs_until(edit self, time: Micros) -> List<PutBack> {
   var found = List<PutBack>()
@@ -424,7 +368,7 @@ fn Show.put_backs_until(edit self, time: Micros) -> List<PutBack> {
 }
 
 test "a dropped ball counts as held from the microsecond that its time is up" {
-  var show = colliding(6)
+  var show = colliding(6).show()
   show.run_until(1_400_000, _ => {})
   back = show.tray.waiting[0].time + 6 * 320_000
   show.run_until(back - 1, _ => {})
@@ -435,7 +379,7 @@ test "a dropped ball counts as held from the microsecond that its time is up" {
 }
 
 test "balls that fell together are put back in the order of their drops, and thrown" {
-  var show = colliding(6)
+  var show = colliding(6).show()
   show.run_until(1_400_000, _ => {})
   expect show.tray.waiting.map(drop => drop.airborne.ball) == [2, 1]
   expect show.put_backs_until(4_160_000) == [
@@ -447,15 +391,14 @@ test "balls that fell together are put back in the order of their drops, and thr
 }
 
 test "a beat whose ball has collided isn't refilled, but the next one with no ball thrown is" {
-  var show = colliding(1)
+  var show = colliding(1).show()
   expect show.put_backs_until(2_559_999).is_empty()
   expect show.put_backs_until(2_560_000) == [PutBack { ball: 2, beat: 8, time: 2_560_000 }]
 }
 
 test "with a refill, a show goes on to its last beat even if every ball is down" {
-  plan = Plan(pattern.parse("3"), Machine {})
-  var show = Show(plan, Conditions { throw_error: 20, blind: true }, 200, 1, 100_000)
-  show.finish(_ => {})
+  conditions = Conditions { throw_error: 20, blind: true }
+  show = Setup("3", Machine {}, conditions, refill: 100_000).play().show
   expect show.is_over() and show.now == 63_904_000
   expect show.tally() == Tally { held: 0, flying: 0, dropped: 3 }
 }
@@ -482,18 +425,13 @@ test "on any machine, balls are put back as a plain tray and feeder would do it"
 
 test "strays don't upset a refill, and no new ball is kept in the feeder by one" (seed: u64) {
   (text, refill) = (each("51", "24", "204", "2015", "2415"), each(1, 3))
-  hasty = Machine { beat: 200, dwell: 10, carry: 20, speed: 20_000, accel: 500 }
-  plan = Plan(pattern.parse(text), hasty)
   conditions = Conditions { throw_error: 10 }
   var put_back = 0
   for offset in 0..10 {
-    setup = Setup { plan, conditions, beats: 100, seed: seed +% u64(offset), refill }
+    setup = Setup(text, hasty, conditions, seed +% u64(offset), beats: 100, refill: refill)
     put_back += expect_plain_refills(setup)
     _ = checked_drops(setup)
-
-    var show = setup.show()
-    show.finish(_ => {})
-    expect balls_thrown(show.evidence) == plan.pattern.ball_count()
+    expect balls_thrown(setup.play().show.evidence) == setup.plan.pattern.ball_count()
   }
 
   expect put_back > 0
@@ -502,8 +440,7 @@ test "strays don't upset a refill, and no new ball is kept in the feeder by one"
 // With so many balls and such wild kicks, a stray often takes an opening beat.
 fn crowded_opening(seed: u64) -> Setup {
   wild = Machine { beat: 50, carry: 0, cup: 500, ball: 20, speed: 20_000, accel: 500, kick: 9000 }
-  plan = Plan(pattern.parse(each("f", "k", "z")), wild)
-  Setup { plan, conditions: Conditions { throw_error: 20 }, beats: 60, seed, refill: 1 }
+  Setup(each("f", "k", "z"), wild, Conditions { throw_error: 20 }, seed, beats: 60, refill: 1)
 }
 
 test "no ball is put back while one that missed its opening beat is waiting" (seed: u64) {
@@ -559,8 +496,8 @@ test "on any machine, no ball is put back early, and the lines are in time order
 
 test "a ball that's back just as a beat begins is put back on that beat" {
   // Every beat of a 1 is free once its ball is down, and now and then that's just as one begins.
-  plan = Plan(pattern.parse("1"), strong)
-  var show = Show(plan, Conditions { blind: true, throw_error: 20 }, 300_000, 1, 2)
+  conditions = Conditions { blind: true, throw_error: 20 }
+  var show = Setup("1", strong, conditions, beats: 300_000, refill: 2).show()
   var fell_at = 0, ties = 0
   show.finish(outcome => {
     if outcome is :dropped(drop) { fell_at = drop.time }

@@ -1,10 +1,9 @@
 import ./conditions { Conditions }
 import ./machine { Machine }
-import ./pattern
-import ./plan { Plan }
+import ./setups { Setup }
 
 fn cascade(conditions: Conditions, seed: u64 = 1) -> Show {
-  Show(Plan(pattern.parse("3"), Machine {}), conditions, 30, seed)
+  Setup("3", Machine {}, conditions, seed, beats: 30).show()
 }
 
 test "a cascade as its first ball comes down" {
@@ -39,7 +38,7 @@ test "even a wild show stays inside the picture" (wider: Extra, taller: Extra, s
 
 test "a ball is drawn on the floor until it's back in the feeder" {
   // Ball 2 falls at 7.043 s. It's back at 8.963 s, and isn't put back until 9.920 s.
-  var show = Show(Plan(pattern.parse("3"), Machine {}), Conditions { blind: true }, 60, 1, 6)
+  var show = Setup("3", Machine {}, Conditions { blind: true }, beats: 60, refill: 6).show()
   show.run_until(8_963_000, _ => {})
   expect draw(show, 41, 10)[9].trim() == "2"
   show.run_until(8_964_000, _ => {})

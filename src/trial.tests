@@ -1,6 +1,7 @@
 import ./drawn
 import ./machine { Machine }
 import ./pattern
+import ./setups { Setup }
 
 test "the ladder starts at the weakest motor, and has no rung twice" {
   expect ladder(10) == [10, 13, 15, 20, 30]
@@ -11,26 +12,23 @@ test "the ladder starts at the weakest motor, and has no rung twice" {
 test "a series adds up the shows that its seeds give one at a time" {
   plan = Plan(pattern.parse("3"), Machine { accel: 10 })
   conditions = Conditions { throw_error: 3 }
-  var causes = List<Cause>()
-  scores = List.filled_by(20, index => {
-    var show = Show(plan, conditions, 50, u64(7 + index))
-    show.finish(outcome => if outcome is :dropped(drop) { causes.push(drop.cause) })
-    show.score
-  })
+  played =
+    List.filled_by(20, index => Setup { plan, conditions, beats: 50, seed: u64(7 + index) }.play())
 
   record = run(plan, Series { conditions, beats: 50, first_seed: 7, shows: 20 })
   expect 0 < record.clean_shows < 20
-  expect record.clean_shows == scores.count(score => score.drops == 0)
-  expect record.catches == scores.sum(score => score.catches)
+  expect record.clean_shows == played.count(each => each.drops.is_empty())
+  expect record.catches == played.sum(each => each.catches.size)
   expect record.first_dropping_seed
-    == scores.find_where(score => score.drops > 0).map(index => u64(7 + index))
+    == played.find_where(each => each.drops.size > 0).map(index => u64(7 + index))
   for cause in Cause.all {
-    expect record.drops[Int(cause)] == causes.count(each => each == cause)
+    expect record.drops[Int(cause)]
+      == played.sum(each => each.drops.count(drop => drop.cause == cause))
   }
 }
 
 test "on any machine, stopping at the first drop gives the same verdict" (seed: u64) {
-  drawn.Setup { plan, conditions, beats, .. } = drawn.setup(seed)
+  Setup { plan, conditions, beats, .. } = drawn.setup(seed)
   series = Series { conditions, beats, first_seed: seed, shows: 4 }
   expect is_clean(plan, series) == (run(plan, series).clean_shows == 4)
 }

@@ -5,6 +5,7 @@ import ./flight { gravity }
 import ./pattern
 import ./plan { plan_for }
 import ./report
+import ./setups { Setup }
 
 fn plain_headroom(rhythm: Pattern, machine: Machine, conditions: Conditions) -> Int {
   kicks = List
@@ -67,7 +68,7 @@ test "the search agrees with trying everything, on any machine" (seed: u64) {
   // One of the three is left open, and the motors stop a little past the weakest that's known to
   // do.
   var rng = random.new(seed)
-  drawn.Setup { plan: known, conditions, .. } = drawn.setup(seed)
+  Setup { plan: known, conditions, .. } = drawn.setup(seed)
   Machine { beat, dwell, speed, kick, width, carry, cup, ball, .. } = known.machine
   least = least_acceleration(known.pattern, known.machine) else panic("its own motor works")
   accel = min(least + rng.below(4), 500)
