@@ -1,4 +1,4 @@
-// A plain second version of a show, for show.tests to compare the real one with. It's kept apart
+// A plain second version of a show, for the tests to compare the real one with. It's kept apart
 // from src/show.stet so that one slip can't change both.
 import ./balls { Ball }
 import ./conditions { spread }
