@@ -1,12 +1,17 @@
 // A machine whose beat, dwell and carry may still be open, and the settings that `tune` tries.
 import cli
-import ./machine { BeatLength, Carry, Diameter, Dwell, KickSpeed, Machine, SlideSpeed, Width }
+import ./machine {
+  BeatLength, Carry, Diameter, Dwell, KickSpeed, Machine, SlideSpeed, Width, ball_fits, carry_fits,
+  longest_carry,
+}
 import ./motor { Acceleration }
 
 const usual = Machine {}
 
-// These are Machine's options. A Machine can't tell an option that's left out from one that's given
-// its default, and a narrow one would be refused for a carry that nobody asked for.
+// A Machine can't tell an option that's left out from one that's given its default, and a narrow
+// one would be refused for a carry that nobody asked for. So this repeats the options, their names
+// and the two messages of `Machine` in src/machine.stet, where the ranges, the defaults and the
+// rules are. `watch_arguments` in src/main.stet spells the names too. Change all three together.
 pub data Choices {
   // the length of a beat (by default, each of 200 to 800 in steps of 20)
   beat: BeatLength? = none,
@@ -21,8 +26,8 @@ pub data Choices {
   cup: Diameter = usual.cup,    // the width of a cup's mouth
   ball: Diameter = usual.ball,  // the width of a ball
 }
-  where ball < cup, "--ball has to be less than --cup",
-    2 * (carry else 0) + cup + 4 <= width, "--width is too small for --carry and --cup"
+  where ball_fits(ball, cup), "--ball has to be less than --cup",
+    carry_fits(carry else 0, width, cup), "--width is too small for --carry and --cup"
 
 pub Choices is cli.Cli {
   beat as "--beat MS",
@@ -42,7 +47,7 @@ pub fn Choices.machines(self) -> List<Machine> {
   var machines = List<Machine>()
   for beat in values(@beat, 200, 800, 20) {
     for dwell in values(@dwell, 30, 90, 5) {
-      for carry in values(@carry, 0, (width - cup - 4) / 2, 25) {
+      for carry in values(@carry, 0, longest_carry(width, cup), 25) {
         machines.push(Machine { beat, dwell, speed, accel, kick, width, carry, cup, ball })
       }
     }

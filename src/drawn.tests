@@ -21,6 +21,7 @@ const patterns = [
   "1", "2", "3", "4", "5", "9", "z", "40", "51", "441", "531", "423", "501", "55500", "b97531",
 ]
 
+// The largest cup and carry are written out, so that a slip in `longest_carry` can't narrow them.
 fn draw_plan(edit rng: random.Rng) -> Plan {
   loop {
     width = draw(edit rng, 200, 4000)

@@ -13,6 +13,9 @@ pub type Width = Int where 200 <= it <= 4000
 pub type Carry = Int where 0 <= it <= 2000
 pub type Diameter = Int where 1 <= it <= 1000
 
+// `tune` needs its own defaults and help for some of these options, and a record can't borrow
+// another's fields, option names or messages. So `Choices` in src/choices.stet repeats them, and
+// `watch_arguments` in src/main.stet spells the names again. Change all three together.
 pub data Machine {
   beat: BeatLength = 320,    // the length of a beat
   dwell: Dwell = 70,         // how much of its beat a ball spends in the cup
@@ -24,8 +27,8 @@ pub data Machine {
   cup: Diameter = 80,        // the width of a cup's mouth
   ball: Diameter = 40,       // the width of a ball
 }
-  where ball < cup, "--ball has to be less than --cup",
-    2 * carry + cup + 4 <= width, "--width is too small for --carry and --cup"
+  where ball_fits(ball, cup), "--ball has to be less than --cup",
+    carry_fits(carry, width, cup), "--width is too small for --carry and --cup"
 
 pub Machine is cli.Cli {
   beat as "--beat MS",
@@ -37,6 +40,22 @@ pub Machine is cli.Cli {
   carry as "--carry MM",
   cup as "--cup MM",
   ball as "--ball MM"
+}
+
+pub fn ball_fits(ball: Diameter, cup: Diameter) -> Bool { ball < cup }
+
+pub fn carry_fits(carry: Carry, width: Width, cup: Diameter) -> Bool {
+  carry <= longest_carry(width, cup)
+}
+
+// How many millimeters a cup's inner edge has to be from the machine's middle as it throws. Its
+// rail ends where that edge reaches the middle. Strokes are planned 1 mm short of that (see
+// `usable_rail`), and the other millimeter leaves room for the plan's leeway.
+const throw_clearance = 2
+
+// It's negative if the cups are too wide even for a carry of 0.
+pub fn longest_carry(width: Width, cup: Diameter) -> Int {
+  (width - cup).floor_div(2) - throw_clearance
 }
 
 // A beat begins with its catch, and its throw comes later in it.

@@ -184,6 +184,9 @@ fn tune(search: Search) -> Bool {
 }
 
 // What to type to see a series' first show. The options after --accel are in the help's order.
+// std/cli only reads a command line, so this repeats the options' names from `Length`, `Conditions`
+// and `Machine`, which `Choices` repeats too. Neither pattern has a `..`, so that a new option
+// stops the build here.
 fn watch_arguments(rhythm: Pattern, machine: Machine, series: Series) -> Text {
   Machine { beat, dwell, speed, accel, kick, width, carry, cup, ball } = machine
   Conditions { throw_error, beam, blind, jitter, miss, delay } = series.conditions
