@@ -41,19 +41,27 @@ pub Choices is cli.Cli {
   ball as "--ball MM"
 }
 
-// A machine for each setting. They all have the strongest motor that's to be tried.
-pub fn Choices.machines(self) -> List<Machine> {
-  Choices { speed, accel, kick, width, cup, ball, .. } = self
-  var machines = List<Machine>()
+// The three things that `tune` varies. The motor isn't one of them, and is always given apart.
+pub data Setting { beat: BeatLength, dwell: Dwell, carry: Carry }
+
+pub fn Choices.settings(self) -> List<Setting> {
+  var settings = List<Setting>()
   for beat in values(@beat, 200, 800, 20) {
     for dwell in values(@dwell, 30, 90, 5) {
-      for carry in values(@carry, 0, longest_carry(width, cup), 25) {
-        machines.push(Machine { beat, dwell, speed, accel, kick, width, carry, cup, ball })
+      for carry in values(@carry, 0, longest_carry(@width, @cup), 25) {
+        settings.push(Setting { beat, dwell, carry })
       }
     }
   }
 
-  machines
+  settings
+}
+
+// The user's machine, with this setting and this motor.
+pub fn Choices.machine(self, setting: Setting, accel: Acceleration) -> Machine {
+  Setting { beat, dwell, carry } = setting
+  Choices { speed, kick, width, cup, ball, .. } = self
+  Machine { beat, dwell, speed, accel, kick, width, carry, cup, ball }
 }
 
 fn values(given: Int?, low: Int, high: Int, step: Int) -> List<Int> {

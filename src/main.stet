@@ -83,7 +83,7 @@ fn make_plan(rhythm: Pattern, machine: Machine) -> Plan {
 }
 
 fn run(plan: Plan, conditions: Conditions, length: Length, detail: Detail, refills: Refills) {
-  Console.print(report.setting(plan, conditions))
+  Console.print(report.show_heading(plan, conditions))
   var show = Show(plan, conditions, length.beats, length.seed, refills.refill), has_listed = false
   show.finish(outcome => {
     if detail.log or outcome is not :caught(_) {
@@ -107,7 +107,7 @@ fn watch(plan: Plan, conditions: Conditions, length: Length, pace: Pace, refills
     :unknown => (79, 17)
   }
 
-  Console.print(report.setting(plan, conditions))
+  Console.print(report.show_heading(plan, conditions))
   var show = Show(plan, conditions, length.beats, length.seed, refills.refill), rewind = ""
   start = Clock.monotonic()
   var frames = 0, listed = List<Outcome>()
@@ -176,7 +176,7 @@ fn tune(search: Search) -> Bool {
   }
 
   plan = Plan(search.pattern, winner) catch _ { panic("the winner's motor can follow its plan") }
-  Console.print(report.winner_text(search, plan))
+  Console.print(report.winner_text(plan, search.series.conditions))
   retest = search.series.next()
   Console.print(report.retest_line(retest, trial.run(plan, retest)))
   Console.print("Watch     juggler {watch_arguments(search.pattern, winner, search.series)}")

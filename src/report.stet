@@ -3,7 +3,7 @@ import unicode
 import ./balls { Airborne, Ball }
 import ./conditions { Conditions }
 import ./drops { Cause, Drop, Miss }
-import ./headroom { hardest_kick }
+import ./headroom { hardest_kick, headroom }
 import ./motor { Acceleration, Stroke }
 import ./pattern { cup_on }
 import ./plan { Plan, least_acceleration }
@@ -73,7 +73,7 @@ fn stroke_text(stroke: Stroke) -> Text {
   "{mm(stroke.cruise)} until {ms(stroke.turn_after)} ms, then {mm(stroke.finish)}"
 }
 
-pub fn setting(plan: Plan, conditions: Conditions) -> Text {
+pub fn show_heading(plan: Plan, conditions: Conditions) -> Text {
   "{heading(plan)}\n{conditions_text(plan, conditions)}\n"
 }
 
@@ -215,14 +215,14 @@ pub fn search_text(search: Search, counts: Counts) -> Text {
     """
 }
 
-pub fn winner_text(search: Search, plan: Plan) -> Text {
+pub fn winner_text(plan: Plan, conditions: Conditions) -> Text {
   machine = plan.machine
   kick = hardest_kick(plan.pattern, machine).ceil_div(millimeter)
   """
     Motor     {machine.accel} m/s²
     Setting   {machine.beat} ms a beat, dwell of {machine.dwell}%, carry of {machine.carry} mm
-    Needs     {search.headroom(machine)} mm of headroom, kicks of {kick} mm/s
-    Beams     {beams_text(plan, search.series.conditions) else "none"}
+    Needs     {headroom(plan.pattern, machine, conditions)} mm of headroom, kicks of {kick} mm/s
+    Beams     {beams_text(plan, conditions) else "none"}
     """
 }
 

@@ -1,6 +1,6 @@
-// Finds the beat, dwell and carry that need the weakest motor. A setting is held as a Machine.
+// Finds the beat, dwell and carry that need the weakest motor.
 import parallel
-import ./choices { Choices }
+import ./choices { Choices, Setting }
 import ./headroom { headroom }
 import ./machine { Machine }
 import ./motor { Acceleration }
@@ -15,15 +15,21 @@ pub data Search { pattern: Pattern, choices: Choices, ceiling: Ceiling, series: 
 // How many settings there are, and how many are left after each reason to leave one out.
 pub data Counts { in_all: Size, low_enough: Size, can_be_followed: Size, with_no_collision: Size }
 
+// The winner is the machine with the best setting, and the weakest motor that passes.
 pub data Findings { counts: Counts, winner: Machine? }
 
-pub fn Search.run(self) -> Findings {
-  claim if result.winner is some(winner) { @headroom(winner) <= @ceiling }
+// A setting, and the weakest motor that can follow its plan.
+data Followed { setting: Setting, weakest: Acceleration }
 
-  all = @choices.machines()
+pub fn Search.run(self) -> Findings {
+  claim if result.winner is some(winner) {
+    headroom(@pattern, winner, @series.conditions) <= @ceiling
+  }
+
+  all = @choices.settings()
   low = all.filter(setting => @headroom(setting) <= @ceiling)
-  followed = parallel.map(low, setting => @with_weakest_motor(setting)).filter_map(each => each)
-  clear = parallel.filter(followed, setting => not @has_collision(setting))
+  followed = parallel.map(low, setting => @follow(setting)).filter_map(each => each)
+  clear = parallel.filter(followed, each => not @has_collision(each)).map(each => each.setting)
   counts = Counts {
     in_all: all.size,
     low_enough: low.size,
@@ -34,32 +40,39 @@ pub fn Search.run(self) -> Findings {
   Findings { counts, winner: @first_to_pass(clear.sorted_by(setting => @rank(setting))) }
 }
 
-pub fn Search.headroom(self, setting: Machine) -> Int {
-  headroom(@pattern, setting, @series.conditions)
+fn Search.strongest_machine(self, setting: Setting) -> Machine {
+  @choices.machine(setting, @choices.accel)
+}
+
+// It's the same with every motor.
+fn Search.headroom(self, setting: Setting) -> Int {
+  headroom(@pattern, @strongest_machine(setting), @series.conditions)
 }
 
 // It's none if none of the motors can follow the plan.
-fn Search.with_weakest_motor(self, setting: Machine) -> Machine? {
-  Machine { ..setting, accel: try least_acceleration(@pattern, setting, @choices.accel) }
+fn Search.follow(self, setting: Setting) -> Followed? {
+  weakest = try least_acceleration(@pattern, @strongest_machine(setting), @choices.accel)
+  Followed { setting, weakest }
 }
 
 // The planned flights are the same with every motor that can follow them.
-fn Search.has_collision(self, setting: Machine) -> Bool {
-  plan = Plan(@pattern, setting) catch _ { panic("the setting's own motor works") }
-  plan.nearest_miss() is some(nearest) and nearest.is_collision(setting)
+fn Search.has_collision(self, followed: Followed) -> Bool {
+  machine = @choices.machine(followed.setting, followed.weakest)
+  plan = Plan(@pattern, machine) catch _ { panic("that motor can follow the plan") }
+  plan.nearest_miss() is some(nearest) and nearest.is_collision(machine)
 }
 
 // Of the settings that pass with one motor, the lowest in rank is chosen.
-fn Search.rank(self, setting: Machine) -> (Int, Int, Int, Int) {
+fn Search.rank(self, setting: Setting) -> (Int, Int, Int, Int) {
   (@headroom(setting), setting.beat, setting.dwell, setting.carry)
 }
 
 // Each motor is tried in turn with every setting, since a stronger one doesn't always do better.
-fn Search.first_to_pass(self, settings: [Machine]) -> Machine? {
+fn Search.first_to_pass(self, settings: [Setting]) -> Machine? {
   // The winner is the first setting that passes with its motor.
   claim if result is some(winner) {
     winner.accel <= @choices.accel and any at, setting in settings {
-      winner == Machine { ..setting, accel: winner.accel }
+      winner == @choices.machine(setting, winner.accel)
         and (if @passes(setting, winner.accel) returns has_passed { has_passed })
         and every earlier in settings[..at] {
           if @passes(earlier, winner.accel) returns has_passed { not has_passed }
@@ -77,7 +90,7 @@ fn Search.first_to_pass(self, settings: [Machine]) -> Machine? {
   }
 
   for accel in 1..=@choices.accel {
-    if @find_passing(settings, accel) is some(at) { return Machine { ..settings[at], accel } }
+    if @find_passing(settings, accel) is some(at) { return @choices.machine(settings[at], accel) }
   }
 
   none
@@ -87,7 +100,7 @@ fn Search.first_to_pass(self, settings: [Machine]) -> Machine? {
 // `parallel.find_where` may start hundreds.
 const batch_size = 16
 
-fn Search.find_passing(self, settings: [Machine], accel: Acceleration) -> Size? {
+fn Search.find_passing(self, settings: [Setting], accel: Acceleration) -> Size? {
   claim if result is some(at) {
     at < settings.size and (if @passes(settings[at], accel) returns has_passed { has_passed })
   }
@@ -106,7 +119,7 @@ fn Search.find_passing(self, settings: [Machine], accel: Acceleration) -> Size? 
   none
 }
 
-fn Search.passes(self, setting: Machine, accel: Acceleration) -> Bool {
-  plan = Plan(@pattern, Machine { ..setting, accel }) catch _ { return false }
+fn Search.passes(self, setting: Setting, accel: Acceleration) -> Bool {
+  plan = Plan(@pattern, @choices.machine(setting, accel)) catch _ { return false }
   trial.is_clean(plan, @series)
 }

@@ -21,13 +21,12 @@ fn plain_search(search: Search) -> Findings {
   Search { pattern: rhythm, choices, ceiling, series } = search
   var counts = Counts { in_all: 0, low_enough: 0, can_be_followed: 0, with_no_collision: 0 }
   var passing = List<Machine>()
-  for setting in choices.machines() {
+  for setting in choices.settings() {
     counts.in_all += 1
-    if plain_headroom(rhythm, setting, series.conditions) > ceiling { continue }
+    machines = List.filled_by(choices.accel, below => choices.machine(setting, below + 1))
+    if plain_headroom(rhythm, machines[0], series.conditions) > ceiling { continue }
     counts.low_enough += 1
-    plans = List
-      .filled_by(choices.accel, below => Machine { ..setting, accel: below + 1 })
-      .filter_map(machine => plan_for(rhythm, machine))
+    plans = machines.filter_map(machine => plan_for(rhythm, machine))
     strongest = plans.last() else continue
     counts.can_be_followed += 1
     if report.plan_text(strongest).contains("collide") { continue }
@@ -98,7 +97,7 @@ test "a motor is tried even if stronger ones drop a ball" {
   series = Series { conditions, beats: 5, first_seed: 442, shows: 1 }
   choices = Choices { beat: 320, dwell: 70, carry: 180, accel: 30 }
   search = Search { pattern: pattern.parse("300"), choices, ceiling: 2500, series }
-  expect not search.passes(Machine {}, each(14..=30))
+  expect not search.passes(Setting { beat: 320, dwell: 70, carry: 180 }, each(14..=30))
   expect search.run().winner == Machine { accel: 10 }
 }
 
@@ -106,7 +105,7 @@ test "ties in headroom go to the shortest beat, then dwell, then carry" {
   series = Series { conditions: Conditions {}, beats: 200, first_seed: 1, shows: 1 }
   search = Search { pattern: pattern.parse("1"), choices: Choices {}, ceiling: 2500, series }
   best_first = [(800, 90, 0), (100, 10, 200), (200, 54, 100), (200, 55, 0), (200, 55, 25)]
-  settings = best_first.map(((beat, dwell, carry)) => Machine { beat, dwell, carry })
+  settings = best_first.map(((beat, dwell, carry)) => Setting { beat, dwell, carry })
   expect settings.map(setting => search.headroom(setting)) == [29, 31, 31, 31, 31]
   expect settings.reversed().sorted_by(setting => search.rank(setting)) == settings
 }
