@@ -1,5 +1,5 @@
-// Helpers that run the real main on a simulated computer, for the tests in src/commands, which has
-// a file for each subject. The tests here are of the Watch line, and need main's own types.
+// Helpers that run the real main on a simulated computer, for the tests in src/command_*.tests,
+// which are by subject. The tests here are of the Watch line, and need main's own types.
 import server/scenarios { CommandResult, run_command }
 import ./drawn
 import ./setups { Setup }

@@ -1,6 +1,6 @@
 // `juggler run`: its lines, its score and its options.
 import server/scenarios
-import ../main { juggler, printed }
+import ./main { juggler, printed }
 
 with scenarios
 

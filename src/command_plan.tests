@@ -1,10 +1,10 @@
 // `juggler plan`, and the weakest motor that it names.
 import random
 import server/scenarios
-import ../machine { Machine }
-import ../main { juggler, printed }
-import ../pattern { Pattern }
-import ../plan { plan_for }
+import ./machine { Machine }
+import ./main { juggler, printed }
+import ./pattern { Pattern }
+import ./plan { plan_for }
 
 with scenarios
 

@@ -1,7 +1,7 @@
 // `juggler watch`.
 import extra/tui
 import server/scenarios { start_command }
-import ../main { juggler, printed, with_tool }
+import ./main { juggler, printed, with_tool }
 
 with scenarios
 
@@ -45,7 +45,7 @@ test "a late prediction is named under the picture, and in the list after it" {
   expect output.contains("ball 2, the 3 on beat 2: DROPPED, late prediction. It came down")
 }
 
-const every_frame: [u8] = embed "watch_refill.txt"
+const every_frame: [u8] = embed "command_watch.txt"
 
 test "in a pipe, every frame is printed, as two balls fall, roll back and are put back" {
   arguments =

@@ -1,6 +1,6 @@
 // Patterns, machines and motors that the commands refuse.
 import server/scenarios
-import ../main { juggler, refusal }
+import ./main { juggler, refusal }
 
 with scenarios
 

@@ -1,6 +1,6 @@
 // `juggler run --refill`: the tray, the feeder and the score.
 import server/scenarios
-import ../main { juggler, printed }
+import ./main { juggler, printed }
 
 with scenarios
 

@@ -1,6 +1,6 @@
-// `juggler compare`. The lengths that it refuses are in short_shows.tests.
+// `juggler compare`. The lengths that it refuses are in command_short_shows.tests.
 import server/scenarios
-import ../main { juggler, printed, refusal }
+import ./main { juggler, printed, refusal }
 
 with scenarios
 

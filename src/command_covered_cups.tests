@@ -1,6 +1,6 @@
 // `juggler run`, on patterns in which one cup never throws.
 import server/scenarios
-import ../main { juggler, printed }
+import ./main { juggler, printed }
 
 with scenarios
 

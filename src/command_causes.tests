@@ -1,6 +1,6 @@
 // How `juggler run` tells a slow motor from a late prediction.
 import server/scenarios
-import ../main { juggler, printed }
+import ./main { juggler, printed }
 
 with scenarios
 

@@ -1,6 +1,6 @@
 // `compare` and `tune` refuse a show that ends before every throw in the pattern is due.
 import server/scenarios
-import ../main { juggler, printed, refusal }
+import ./main { juggler, printed, refusal }
 
 with scenarios
 

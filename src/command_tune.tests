@@ -1,6 +1,6 @@
-// `juggler tune`. The lengths that it refuses are in short_shows.tests.
+// `juggler tune`. The lengths that it refuses are in command_short_shows.tests.
 import server/scenarios { CommandResult }
-import ../main { juggler, option_names, printed }
+import ./main { juggler, option_names, printed }
 
 with scenarios
 
