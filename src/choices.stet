@@ -11,7 +11,7 @@ const usual = Machine {}
 // A Machine can't tell an option that's left out from one that's given its default, and a narrow
 // one would be refused for a carry that nobody asked for. So this repeats the options, their names
 // and the two messages of `Machine` in src/machine.stet, where the ranges, the defaults and the
-// rules are. `watch_arguments` in src/main.stet spells the names too. Change all three together.
+// rules are. `watch_arguments` in src/report.stet spells the names too. Change all three together.
 pub data Choices {
   // the length of a beat (by default, each of 200 to 800 in steps of 20)
   beat: BeatLength? = none,

@@ -46,7 +46,7 @@ pub data Conditions {
   delay: Delay = 2,      // how long a beam's report takes to arrive
 } where not blind or beam.is_empty(), "--blind can't be used with --beam"
 
-// `watch_arguments` in src/main.stet spells these options' names too.
+// `watch_arguments` in src/report.stet spells these options' names too.
 pub Conditions is cli.Cli {
   throw_error as "--throw-error PERCENT",
   beam as "--beam LEFT:RIGHT",

@@ -15,7 +15,7 @@ pub type Diameter = Int where 1 <= it <= 1000
 
 // `tune` needs its own defaults and help for some of these options, and a record can't borrow
 // another's fields, option names or messages. So `Choices` in src/choices.stet repeats them, and
-// `watch_arguments` in src/main.stet spells the names again. Change all three together.
+// `watch_arguments` in src/report.stet spells the names again. Change all three together.
 pub data Machine {
   beat: BeatLength = 320,    // the length of a beat
   dwell: Dwell = 70,         // how much of its beat a ball spends in the cup

@@ -5,13 +5,14 @@ import system
 import tasks
 import ./choices { Choices }
 import ./conditions { Conditions }
+import ./length { Length }
 import ./machine { Machine }
 import ./motor { max_acceleration }
 import ./pattern { Pattern, lands_within }
 import ./plan { Plan, least_acceleration }
 import ./report
 import ./score { Outcome }
-import ./show { BeatCount, Show }
+import ./show { Show }
 import ./stage
 import ./tray { Refill }
 import ./trial { Series, ShowCount }
@@ -32,11 +33,6 @@ type Command =
   | compare(pattern: Text, Length, Repeats, Machine, Conditions)  // try motors of several strengths
   // find the tempo and stroke that need the weakest motor
   | tune(pattern: Text, Length, Repeats, Choices, Conditions, Room)
-
-data Length {
-  beats: BeatCount = 200,  // how many beats to juggle for
-  seed: u64 = 1,           // chooses the errors
-}
 
 data Detail {
   log: Bool,  // list the catches as well as the drops
@@ -61,7 +57,6 @@ data Room {
 type Slowdown = Int where 1 <= it <= 100
 
 Command is cli.Cli
-Length is cli.Cli
 Detail is cli.Cli
 Pace is cli.Cli
 Refills is cli.Cli { refill as "--refill BEATS" }
@@ -171,7 +166,7 @@ fn tune(search: Search) -> Bool {
   findings = search.run()
   Console.print(report.search_text(search, findings.counts))
   winner = findings.winner else {
-    Console.print("Motor     none found")
+    Console.print(report.no_winner_line)
     return false
   }
 
@@ -179,37 +174,8 @@ fn tune(search: Search) -> Bool {
   Console.print(report.winner_text(plan, search.series.conditions))
   retest = search.series.next()
   Console.print(report.retest_line(retest, trial.run(plan, retest)))
-  Console.print("Watch     juggler {watch_arguments(search.pattern, winner, search.series)}")
+  Console.print(report.watch_line(plan, search.series))
   true
-}
-
-// What to type to see a series' first show. The options after --accel are in the help's order.
-// std/cli only reads a command line, so this repeats the options' names from `Length`, `Conditions`
-// and `Machine`, which `Choices` repeats too. Neither pattern has a `..`, so that a new option
-// stops the build here.
-fn watch_arguments(rhythm: Pattern, machine: Machine, series: Series) -> Text {
-  Machine { beat, dwell, speed, accel, kick, width, carry, cup, ball } = machine
-  Conditions { throw_error, beam, blind, jitter, miss, delay } = series.conditions
-  [
-    "watch {rhythm} --beat {beat} --dwell {dwell} --carry {carry} --accel {accel}",
-    unless_usual("beats", series.beats, Length {}.beats),
-    unless_usual("seed", series.first_seed, Length {}.seed),
-    unless_usual("speed", speed, Machine {}.speed),
-    unless_usual("kick", kick, Machine {}.kick),
-    unless_usual("width", width, Machine {}.width),
-    unless_usual("cup", cup, Machine {}.cup),
-    unless_usual("ball", ball, Machine {}.ball),
-    unless_usual("throw-error", throw_error, Conditions {}.throw_error),
-    beam.map(ends => " --beam {ends}").join(""),
-    if blind { " --blind" } else { "" },
-    unless_usual("jitter", jitter, Conditions {}.jitter),
-    unless_usual("miss", miss, Conditions {}.miss),
-    unless_usual("delay", delay, Conditions {}.delay),
-  ].join("")
-}
-
-fn unless_usual<T: Equal + Shown>(option: Str, value: T, usual: T) -> Text {
-  if value == usual { "" } else { " --{option} {value}" }
 }
 
 fn series_of(length: Length, repeats: Repeats, conditions: Conditions) -> Series {

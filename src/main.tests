@@ -32,7 +32,7 @@ test "on any machine, the Watch line reads back as the very same show" (seed: u6
   Setup { plan, conditions: seeing, beats, .. } = drawn.setup(seed)
   conditions = if is_blind { Conditions { ..seeing, beam: [], blind: true } } else { seeing }
   series = Series { conditions, beats, first_seed: seed, shows: 1 }
-  line = watch_arguments(plan.pattern, plan.machine, series)
+  line = report.watch_arguments(plan, series)
   expect cli.parse<Command>("juggler", line.words().list()) == :watch(
     "{plan.pattern}",
     Length { beats, seed },
@@ -44,7 +44,7 @@ test "on any machine, the Watch line reads back as the very same show" (seed: u6
 }
 
 test "the Watch line has its options in the order of watch's help" {
-  machine = Machine { speed: 1, kick: 1, width: 601, cup: 81, ball: 41 }
+  machine = Machine { speed: 2001, kick: 8001, width: 601, cup: 81, ball: 41 }
   beam = [conditions.BeamEnds { left: 20, right: 20 }]
   unusual = Conditions { throw_error: 0, jitter: 0, miss: 0, delay: 0 }
   (conditions, unused) = each(
@@ -52,7 +52,7 @@ test "the Watch line has its options in the order of watch's help" {
     (Conditions { ..unusual, blind: true }, "--beam"),
   )
   series = Series { conditions, beats: 9, first_seed: 9, shows: 1 }
-  line = watch_arguments(pattern.parse("3"), machine, series)
+  line = report.watch_arguments(Plan(pattern.parse("3"), machine), series)
   given = line.words().filter(word => word.starts_with("--")).map(word => "{word}")
   expect given[4..] == option_names(juggler("watch --help").stdout).filter(
     name => not given[..4].has(name)

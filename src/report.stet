@@ -4,6 +4,8 @@ import ./balls { Airborne, Ball }
 import ./conditions { Conditions }
 import ./drops { Cause, Drop, Miss }
 import ./headroom { hardest_kick, headroom }
+import ./length { Length }
+import ./machine { Machine }
 import ./motor { Acceleration, Stroke }
 import ./pattern { cup_on }
 import ./plan { Plan, least_acceleration }
@@ -215,6 +217,8 @@ pub fn search_text(search: Search, counts: Counts) -> Text {
     """
 }
 
+pub const no_winner_line = "Motor     none found"
+
 pub fn winner_text(plan: Plan, conditions: Conditions) -> Text {
   machine = plan.machine
   kick = hardest_kick(plan.pattern, machine).ceil_div(millimeter)
@@ -229,4 +233,37 @@ pub fn winner_text(plan: Plan, conditions: Conditions) -> Text {
 pub fn retest_line(series: Series, record: Record) -> Text {
   drop = if record.first_dropping_seed is some(seed) { ", first drop with seed {seed}" } else { "" }
   "Retest    {record.clean_shows}/{series.shows} clean from seed {series.first_seed}{drop}"
+}
+
+pub fn watch_line(plan: Plan, series: Series) -> Text {
+  "Watch     juggler {watch_arguments(plan, series)}"
+}
+
+// What to type to see a series' first show. The options after --accel are in the help's order.
+// std/cli only reads a command line, so this repeats the options' names from `Length`, `Conditions`
+// and `Machine`, which `Choices` repeats too. Neither pattern has a `..`, so that a new option
+// stops the build here.
+pub fn watch_arguments(plan: Plan, series: Series) -> Text {
+  Machine { beat, dwell, speed, accel, kick, width, carry, cup, ball } = plan.machine
+  Conditions { throw_error, beam, blind, jitter, miss, delay } = series.conditions
+  [
+    "watch {plan.pattern} --beat {beat} --dwell {dwell} --carry {carry} --accel {accel}",
+    unless_usual("beats", series.beats, Length {}.beats),
+    unless_usual("seed", series.first_seed, Length {}.seed),
+    unless_usual("speed", speed, Machine {}.speed),
+    unless_usual("kick", kick, Machine {}.kick),
+    unless_usual("width", width, Machine {}.width),
+    unless_usual("cup", cup, Machine {}.cup),
+    unless_usual("ball", ball, Machine {}.ball),
+    unless_usual("throw-error", throw_error, Conditions {}.throw_error),
+    beam.map(ends => " --beam {ends}").join(""),
+    if blind { " --blind" } else { "" },
+    unless_usual("jitter", jitter, Conditions {}.jitter),
+    unless_usual("miss", miss, Conditions {}.miss),
+    unless_usual("delay", delay, Conditions {}.delay),
+  ].join("")
+}
+
+fn unless_usual<T: Equal + Shown>(option: Str, value: T, usual: T) -> Text {
+  if value == usual { "" } else { " --{option} {value}" }
 }

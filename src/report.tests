@@ -1,6 +1,5 @@
 import ./drops { Belief }
 import ./flight
-import ./machine { Machine }
 import ./pattern
 
 fn line_for(cause: Cause, mishap: drops.Mishap) -> Text {

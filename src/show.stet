@@ -8,6 +8,7 @@ import ./conditions { Conditions }
 import ./controller { Controller, feeds }
 import ./drops { Drop }
 import ./evidence { Evidence }
+import ./length { BeatCount }
 import ./pattern { Beat, Cup, cup_on, never_throws }
 import ./plan { Plan }
 import ./score { Catch, Outcome, PutBack, Score }
@@ -16,8 +17,6 @@ import ./tray { Refill, Tray }
 import ./units { Microns, Micros, Velocity }
 import ./wiring { Order, Signal }
 import ./world { Happening, World, balls_lost }
-
-pub type BeatCount = Int where 1 <= it <= 1_000_000_000
 
 // The balls as the user sees them counted. Those in the feeder are held, whether they're new or
 // have rolled back, so a ball that has fallen is only dropped while it's still down.

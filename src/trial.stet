@@ -2,9 +2,10 @@
 import parallel
 import ./conditions { Conditions }
 import ./drops { Cause }
+import ./length { BeatCount }
 import ./motor { Acceleration, max_acceleration }
 import ./plan { Plan }
-import ./show { BeatCount, Show }
+import ./show { Show }
 import ./units { second }
 
 pub type ShowCount = Int where 1 <= it <= 1_000_000
