@@ -1,6 +1,6 @@
 // The machine's brain. It's given the plan, the data sheet, its clock and its sensors' signals, and
 // it answers with orders. It never sees the world or the seed.
-part proofs/controller
+part proofs/controller, proofs/feeding
 
 import ./beam { Beam }
 import ./conditions { Conditions, spread }
@@ -57,7 +57,7 @@ pub fn Controller.wake(edit self, encoders: Encoders, edit orders: List<Order>) 
   require encoders.now == @next_alarm()
   proved require @is_possible(encoders) and orders.is_empty()
 
-  claim @machine == old @machine and @are_safe_from(orders, encoders)
+  claim @machine == old @machine and @keep_to_rails_from(orders, encoders)
 
   // A throw stroke would run on off the rail, so it's always replaced when its time is up.
   claim every cup: Cup {
@@ -65,6 +65,8 @@ pub fn Controller.wake(edit self, encoders: Encoders, edit orders: List<Order>) 
   }
 
   claim @alarm() >= encoders.now
+
+  claim feeds_no_covered_cup(orders, @pattern)
 
   // A new ball that's waiting is fed on the first beat that lacks one.
   claim if not old @has_beat_begun and @unfed > 0 {
@@ -102,10 +104,11 @@ pub fn Controller.hear(
   encoders: Encoders,
   edit orders: List<Order>,
 ) -> Beat? {
-  proved require @is_possible(encoders) and @are_safe_from(orders, encoders)
+  proved require @is_possible(encoders) and @keep_to_rails_from(orders, encoders)
 
   claim feeds(orders) == feeds(old orders)
-  claim @are_safe_from(orders, encoders) and (old orders).is_prefix_of(orders)
+  claim feeds_no_covered_cup(orders, @pattern) == feeds_no_covered_cup(old orders, @pattern)
+  claim @keep_to_rails_from(orders, encoders) and (old orders).is_prefix_of(orders)
   claim @machine == old @machine and @beat == old @beat and @alarm() == (old self).alarm()
 
   claim every cup: Cup {

@@ -5,7 +5,7 @@ part proofs/show
 
 import ./balls { Airborne, Ball, Census }
 import ./conditions { Conditions }
-import ./controller { Controller, feeds }
+import ./controller { Controller, feeds, feeds_no_covered_cup }
 import ./drops { Drop }
 import ./evidence { Evidence }
 import ./length { BeatCount }
@@ -238,10 +238,12 @@ fn Show.put_back(edit self, beat: Beat, observe: fn(Outcome)) {
 }
 
 fn Show.signal(edit self, signal: Signal) -> Beat? {
-  proved require @has_safe_orders()
+  proved require @orders_keep_to_rails()
 
   claim feeds(@orders) == feeds(old @orders)
-  claim @has_safe_orders() and (old @orders).is_prefix_of(@orders)
+  claim feeds_no_covered_cup(@orders, @plan.pattern)
+    == feeds_no_covered_cup(old @orders, @plan.pattern)
+  claim @orders_keep_to_rails() and (old @orders).is_prefix_of(@orders)
   claim @controller.beat == old @controller.beat
     and @controller.alarm() == (old @controller).alarm()
   claim every cup: Cup {
@@ -254,6 +256,7 @@ fn Show.signal(edit self, signal: Signal) -> Beat? {
 // Carries out the orders that the controller gave on this beat. Feeding a cup leads to more.
 fn Show.obey(edit self, beat: Beat) {
   proved require @is_ready_to_obey(0)
+  proved require feeds_no_covered_cup(@orders, @plan.pattern)
 
   claim @is_under_control()
   claim if old @orders.is_empty() {
@@ -267,6 +270,7 @@ fn Show.obey(edit self, beat: Beat) {
   var at = 0
   while at < @orders.size {
     invariant at >= 0 and @is_ready_to_obey(at)
+    invariant feeds_no_covered_cup(@orders, @plan.pattern)
     invariant if old @orders is [:feed(cup), ..] {
       if at == 0 { @orders == old @orders } else { @controller.is_loaded(cup) }
     }

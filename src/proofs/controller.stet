@@ -1,5 +1,5 @@
-// What it means for an order to be safe, and why a return stroke is. Its target is a millimeter
-// inside the rail, which is more than it can overshoot.
+// What it means for a stroke to keep its cup on the rail, and why a return stroke does. Its target
+// is a millimeter inside the rail, which is more than it can overshoot.
 part of controller
 
 import ../motor { Motion, Stroke }
@@ -14,9 +14,8 @@ pub spec fn Controller.deadline(self, cup: Cup) -> Micros {
   beat * @machine.beat * 1000 + @machine.dwell_time()
 }
 
-// Whether each stroke in these orders keeps its cup on the rail until the deadline, and each ball
-// is fed to a cup that throws.
-pub spec fn Controller.are_safe(
+// Whether each stroke in these orders keeps its cup on the rail until the deadline.
+pub spec fn Controller.keep_to_rails(
   self,
   orders: [Order],
   left: Motion,
@@ -24,10 +23,8 @@ pub spec fn Controller.are_safe(
   now: Micros,
 ) -> Bool {
   every order in orders {
-    match order {
-      :slide(cup, stroke, _) => @is_safe(cup, stroke, if cup is :left { left } else { right }, now)
-      :feed(cup) => not never_throws(@pattern, cup)
-      :kick(_, _) => true
+    if order is :slide(cup, stroke, _) {
+      @is_safe(cup, stroke, if cup is :left { left } else { right }, now)
     }
   }
 }
@@ -42,19 +39,13 @@ pub spec fn Controller.is_safe(self, cup: Cup, stroke: Stroke, from: Motion, now
   )
 }
 
-spec fn Controller.are_safe_from(self, orders: [Order], encoders: Encoders) -> Bool {
-  @are_safe(orders, encoders.left.motion(), encoders.right.motion(), encoders.now)
+spec fn Controller.keep_to_rails_from(self, orders: [Order], encoders: Encoders) -> Bool {
+  @keep_to_rails(orders, encoders.left.motion(), encoders.right.motion(), encoders.now)
 }
 
 // Whether the machine's motors could give these readings.
 spec fn Controller.is_possible(self, encoders: Encoders) -> Bool {
   max(encoders.left.velocity.abs(), encoders.right.velocity.abs()) <= @machine.speed * 1000
-}
-
-pub spec fn Controller.is_loaded(self, cup: Cup) -> Bool { @cups[Int(cup)].is_loaded }
-
-pub spec fn feeds(orders: [Order]) -> Bool {
-  any order in orders { order is :feed(_) }
 }
 
 spec fn moves(orders: [Order], cup: Cup) -> Bool {

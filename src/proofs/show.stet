@@ -18,8 +18,8 @@ spec fn Show.has_kept_safe(self, cup: Cup) -> Bool {
   }
 }
 
-spec fn Show.has_safe_orders(self) -> Bool {
-  @controller.are_safe(
+spec fn Show.orders_keep_to_rails(self) -> Bool {
+  @controller.keep_to_rails(
     @orders,
     @world.slides[0].motion_at(@now),
     @world.slides[1].motion_at(@now),
@@ -29,7 +29,7 @@ spec fn Show.has_safe_orders(self) -> Bool {
 
 // The orders before `at` have been obeyed.
 spec fn Show.is_ready_to_obey(self, at: Int) -> Bool {
-  @now <= @controller.alarm() and @has_safe_orders() and every cup: Cup {
+  @now <= @controller.alarm() and @orders_keep_to_rails() and every cup: Cup {
     @has_kept_safe(cup)
       and (@has_safe_stroke(cup)
         or any later in at..@orders.size { @orders[later] is :slide(moved, _, _) and moved == cup })
