@@ -20,7 +20,6 @@ None.
 ## Other rules
 
 ### Patterns and plans
-- A throw's number is siteswap's: a 3 lands on the third beat after its own, and is thrown again later in that beat. So it's aloft for 3 beats less the time that it spends in the cup.
 - A 2 is thrown like any other number, though a person would hold it. Patterns in which both cups throw at once, or one holds several balls, can't be written.
 - A pattern's letters may be capitals.
 - A pattern with no balls is rejected, and so is one that lands a ball on a 0. One whose perfect throws collide isn't, but `plan` warns of it.

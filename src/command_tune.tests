@@ -38,6 +38,11 @@ test "a ceiling a millimeter too low rules the best setting out" {
     """)
 }
 
+test "a limit on the kick costs a stronger motor, as README.md says" {
+  output = juggler("tune 3 --kick 3609").stdout
+  expect output.contains("\nMotor     6 m/s²\n") and output.contains("kicks of 3609 mm/s\n")
+}
+
 test "a drop in the retest is reported, and doesn't change the answer" {
   expect juggler("tune 4 --shows 10") == printed("""
     Pattern 4: 4 balls, slides of 2000 mm/s and up to 20 m/s²
