@@ -241,8 +241,8 @@ pub fn watch_line(plan: Plan, series: Series) -> Text {
 
 // What to type to see a series' first show. The options after --accel are in the help's order.
 // std/cli only reads a command line, so this repeats the options' names from `Length`, `Conditions`
-// and `Machine`, which `Choices` repeats too. Neither pattern has a `..`, so that a new option
-// stops the build here.
+// and `Machine`, which `Choices` repeats too. The records are taken apart with no `..`, so that a
+// new field in one stops the build here.
 pub fn watch_arguments(plan: Plan, series: Series) -> Text {
   Machine { beat, dwell, speed, accel, kick, width, carry, cup, ball } = plan.machine
   Conditions { throw_error, beam, blind, jitter, miss, delay } = series.conditions
